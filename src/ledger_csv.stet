@@ -1,0 +1,129 @@
+// Reads a ledger from CSV. README.md describes the columns.
+import csv
+import time { Date }
+import unicode
+import ./decimals { Money }
+import ./ledger {
+  Basis, Charge, Close, Kind, Ledger, Mistake, Movement, Quantity, Weight, month_of,
+}
+
+type Column = date | kind | ref | item | quantity | amount | weight | basis
+
+// What a column's numbers may add up to, in its smallest unit and ignoring signs. No figure in the
+// books is more than a few times its column's total, so this keeps them all inside an Int.
+const max_column_total = 1_000_000_000_000_000_000
+
+type Parser {
+  reader: csv.Reader,
+  used: List<Column> = [],  // the cells of the current row that have been read
+  totals: Map<Column, Int> = Map(),
+}
+
+pub fn parse(text: Str) -> Ledger {
+  parse_rows(text) catch csv.ParseError(e) {
+    fail Mistake { line: e.line, message: "{e.kind.message()}" }
+  }
+}
+
+fn parse_rows(text: Str) -> Ledger {
+  var parser = Parser { reader: csv.named_reader(text, ',') }, book = Ledger {}
+  parser.reader.rename_columns(name => name.trim().lower_ascii())
+  if not (parser.reader.names.has("date") and parser.reader.names.has("kind")) {
+    fail Mistake { line: 1, message: "expected a header, with the columns date and kind" }
+  }
+
+  while parser.reader.next() {
+    if not parser.reader.row.all(cell => cell.is_blank()) { parser.add_row(edit book) }
+  }
+
+  book
+}
+
+fn Parser.add_row(edit self, edit book: Ledger) {
+  @used.clear()
+  date = Date.read(@required(:date)) else fail @mistake("date must be a day such as 2026-01-31")
+  kind = @required(:kind)
+  match kind {
+    "purchase" => book.movements.push(@movement(date, @purchase()))
+    "sale" => book.movements.push(@movement(date, :sale))
+    "customer_return" => book.movements.push(@movement(date, :customer_return))
+    "supplier_return" =>
+      book.movements.push(@movement(date, :supplier_return(@unsigned<Money>(:amount))))
+    "charge" => book.charges.push(@charge())
+    "close" => book.closes.push(@close(date, book.closes))
+    else => fail @mistake(
+      "kind must be purchase, sale, customer_return, supplier_return, charge or close"
+    )
+  }
+
+  // Whoever filled in a cell expects it to count, so don't pass over one.
+  for column in Column.all {
+    if not @used.has(column) and not @cell(column).is_empty() {
+      fail @mistake("{column.name} must be empty for a {kind}")
+    }
+  }
+}
+
+fn Parser.purchase(edit self) -> Kind {
+  price = @unsigned<Money>(:amount)
+  if @cell(:weight).is_empty() { return :purchase(price, none) }
+  :purchase(price, @unsigned<Weight>(:weight))
+}
+
+fn Parser.movement(edit self, date: Date, kind: Kind) -> Movement {
+  ref = @required(:ref)
+  item = @required(:item)
+  quantity = @number<Quantity>(:quantity)
+  if quantity <= 0 { fail @mistake("quantity must be more than 0") }
+  Movement { line: @reader.line, date, ref, item, quantity, kind }
+}
+
+fn Parser.charge(edit self) -> Charge {
+  shipment = @required(:ref)
+  amount = @number<Money>(:amount)
+  basis = Basis.from_name(@required(:basis)) else fail @mistake("basis must be weight or value")
+  Charge { line: @reader.line, shipment, amount, basis }
+}
+
+fn Parser.close(self, date: Date, earlier: [Close]) -> Close {
+  month = month_of(date)
+  if date != month.last_day() {
+    fail @mistake("a close must be dated the last day of the month that it closes")
+  }
+
+  first_open = month.plus_months(1) else fail @mistake("no month would be left open")
+  if earlier.last() is some(last) and month < last.first_open {
+    fail @mistake("{month} was already closed on line {last.line}")
+  }
+
+  Close { line: @reader.line, first_open }
+}
+
+fn Parser.cell(self, column: Column) -> Str { unicode.trim(@reader.get(column.name) else "") }
+
+fn Parser.required(edit self, column: Column) -> Text {
+  @used.push(column)
+  cell = @cell(column)
+  if cell.is_empty() { fail @mistake("{column.name} is missing") }
+  cell
+}
+
+fn Parser.number<D: Decimal>(edit self, column: Column) -> D {
+  number = D.read(@required(column))
+    else fail @mistake("{column.name} must be a number with at most {D.places} decimal places")
+  total = i128(number.units).abs() + (@totals.get(column) else 0)
+  if total > max_column_total {
+    fail @mistake("the {column.name} column is too large to add up")
+  }
+
+  @totals[column] = Int(total)
+  number
+}
+
+fn Parser.unsigned<D: Decimal>(edit self, column: Column) -> D {
+  number = @number<D>(column)
+  if number.units < 0 { fail @mistake("{column.name} can't be negative") }
+  number
+}
+
+fn Parser.mistake(self, message: Str) -> Mistake { Mistake { line: @reader.line, message } }

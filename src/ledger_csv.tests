@@ -1,0 +1,53 @@
+import ./samples { ledger_of }
+
+test "each kind of row is read" {
+  book = ledger_of([
+    "2026-12-01,purchase,S1,tea,2.5,10.50,3,",
+    "2026-12-02,sale,I1,tea,1,,,",
+    "2026-12-03,customer_return,I1,tea,1,,,",
+    "2026-12-04,supplier_return,S1,tea,1,4.20,,",
+    "2026-12-31,close,,,,,,",
+    "2027-01-05,charge,S1,,,-7,,value",
+  ])
+  expect book.movements.map(movement => movement.kind)
+    == [:purchase(10.50, some(3)), :sale, :customer_return, :supplier_return(4.20)]
+  expect book.movements[0].quantity == 2.5
+  expect book.charges == [Charge { line: 7, shipment: "S1", amount: -7, basis: :value }]
+  expect book.closes.map(close => "{close.line} {close.first_open}") == ["6 2027-01"]
+}
+
+test "a spreadsheet's export is read, whatever the order of its columns" {
+  book = parse(
+    "\u{feff}Kind, Date,Note,Item,Ref,Quantity\r\n,,,,,\r\nsale,2026-01-02,hi,\"a, b \",I,1\r\n"
+  )
+  expect book.movements.map(movement => "{movement.line} {movement.item}") == ["3 a, b"]
+}
+
+const bad_rows: [(Str, Str)] = [
+  ("2026-02-30,sale,I,tea,1,,,", "date must be a day such as 2026-01-31"),
+  ("2026-02-01,sale,I,,1,,,", "item is missing"),
+  ("2026-02-01,sale,I,tea,0,,,", "quantity must be more than 0"),
+  ("2026-02-01,sale,I,tea,1,9.99,,", "amount must be empty for a sale"),
+  ("2026-02-01,purchase,S,tea,1,1.005,,", "amount must be a number with at most 2 decimal places"),
+  ("2026-02-01,purchase,S,tea,1,-1,,", "amount can't be negative"),
+  ("2026-02-01,purchase,S,tea,1,1,-1,", "weight can't be negative"),
+  ("2026-02-01,charge,S,tea,,1,,value", "item must be empty for a charge"),
+  ("2026-02-01,charge,S,,,1,,volume", "basis must be weight or value"),
+  (
+    "2026-02-01,charge,S,,,-10000000000000000.01,,value",
+    "the amount column is too large to add up",
+  ),
+  ("2026-02-05,close,,,,,,", "a close must be dated the last day of the month that it closes"),
+  ("2026-01-31,close,,,,,,", "2026-01 was already closed on line 2"),
+  ("9999-12-31,close,,,,,,", "no month would be left open"),
+  ("2026-02-01,sale,\"I", "a quote isn't closed"),
+]
+
+test "a bad row is refused, with its line" {
+  (row, message) = bad_rows[each(0..bad_rows.size)]
+  expect ledger_of(["2026-01-31,close,,,,,,", row]) fails Mistake { line: 3, message: said }
+    and said == message
+}
+
+expect parse("") fails Mistake { line: 1, .. }
+expect ledger_of(["2026-01-01,gift,,,,,,"]) fails Mistake { line: 2, .. }

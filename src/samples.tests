@@ -1,0 +1,10 @@
+// Helpers for tests that write out a ledger.
+import ./ledger { Ledger }
+import ./ledger_csv
+
+// The first row is on line 2.
+pub fn csv_of(rows: [Str]) -> Text {
+  "date,kind,ref,item,quantity,amount,weight,basis\n{rows.join("\n")}\n"
+}
+
+pub fn ledger_of(rows: [Str]) -> Ledger { ledger_csv.parse(csv_of(rows)) }
