@@ -4,6 +4,15 @@ import ./decimals { Decimals, Money, Share }
 
 pub data WrongAnswer {}
 
+// A share that wasn't a whole number of cents, and the ledger line and the item that it was for.
+pub data Rounding { line: Int, item: Text, unrounded: Text, amount: Money }
+
+pub fn note_rounding(edit roundings: List<Rounding>, share: Share, line: Int, item: Str) {
+  if share.unrounded is some(unrounded) {
+    roundings.push(Rounding { line, item, unrounded, amount: share.amount })
+  }
+}
+
 // How far a share is from amount * part / whole, in cents, multiplied by `whole`.
 fn scaled_error(share: Share, amount: Money, part: Int, whole: Int) -> i128 {
   (i128(share.amount.units) * whole - i128(amount.units) * part).abs()

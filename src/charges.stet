@@ -1,0 +1,77 @@
+// Spreads each charge over the purchases in its shipment.
+import ./decimals { Money }
+import ./ledger { Charge, Ledger, Mistake, Movement }
+import ./shares { Rounding }
+
+pub data Allocation {
+  charges: List<Money>,  // what each of the ledger's movements bears, in the same order
+  roundings: List<Rounding>,
+}
+
+pub fn allocate(book: Ledger) -> Allocation {
+  claim if succeeds { result.charges.size == book.movements.size }
+  claim if succeeds {
+    result.charges.sum() == book.charges.sum(charge => charge.amount)
+  }
+
+  shipments = purchases_by_shipment(book.movements)
+  var charges = List.filled(book.movements.size, Money(0)), roundings = List<Rounding>()
+  for done, charge in book.charges {
+    invariant charges.sum() == book.charges[..done].sum(earlier => earlier.amount)
+
+    purchases = shipments.get(charge.shipment)
+      else fail Mistake { line: charge.line, message: "no purchase has the ref {charge.shipment}" }
+    add_charge(edit charges, edit roundings, charge, purchases, book.movements)
+  }
+
+  Allocation { charges, roundings }
+}
+
+// Returns the positions of each shipment's purchases.
+pub fn purchases_by_shipment(movements: [Movement]) -> Map<Text, List<Int>> {
+  var shipments = Map<Text, List<Int>>()
+  for at, movement in movements {
+    if movement.kind is :purchase(_, _) { shipments.get_or_insert(movement.ref, []).push(at) }
+  }
+
+  shipments
+}
+
+fn add_charge(
+  edit charges: List<Money>,
+  edit roundings: List<Rounding>,
+  charge: Charge,
+  purchases: [Int],
+  movements: [Movement],
+) {
+  claim if succeeds { charges.sum() == (old charges).sum() + charge.amount }
+
+  weights = purchases.map(at => measure(movements[at], charge))
+  if weights.sum() == 0 {
+    fail Mistake {
+      line: charge.line,
+      message: "shipment {charge.shipment} has no {charge.basis.name} to spread this charge by",
+    }
+  }
+
+  parts = shares.spread(charge.amount, weights)
+  for done, share in parts {
+    invariant charges.sum() == (old charges).sum() + parts[..done].sum(part => part.amount)
+
+    at = purchases[done]
+    charges[at] += share.amount
+    shares.note_rounding(edit roundings, share, charge.line, movements[at].item)
+  }
+}
+
+// A purchase's weight or value, whichever the charge is spread by.
+fn measure(purchase: Movement, charge: Charge) -> Int {
+  :purchase(price, weight) = purchase.kind else panic("a shipment has only purchases")
+  match charge.basis {
+    :value => price.units
+    :weight => weight?.units else fail Mistake {
+      line: purchase.line,
+      message: "weight is missing, and the charge on line {charge.line} is spread by weight",
+    }
+  }
+}

@@ -1,0 +1,42 @@
+import ./samples { ledger_of }
+
+fn with_shipments(rows: Str) -> Allocation {
+  allocate(ledger_of([
+    "2026-01-05,purchase,S1,tea,10,300,10,",
+    "2026-01-05,purchase,S1,rice,10,100,20,",
+    "2026-01-06,sale,S1,tea,1,,,",
+    "2026-01-07,purchase,S2,tea,10,0,,",
+    rows,
+  ]))
+}
+
+test "a charge falls only on its shipment's purchases, by weight or by value" {
+  expect with_shipments("2026-02-01,charge,S1,,,60,,weight").charges == [20, 40, 0, 0]
+  expect with_shipments("2026-02-01,charge,S1,,,60,,value").charges == [45, 15, 0, 0]
+}
+
+test "value means the price, without earlier charges" {
+  both = with_shipments("2026-02-01,charge,S1,,,60,,weight\n2026-02-01,charge,S1,,,60,,value")
+  expect both == Allocation { charges: [65, 55, 0, 0], roundings: [] }
+}
+
+test "rounded shares are reported with the charge's line" {
+  expect with_shipments("2026-02-01,charge,S1,,,1,,weight").roundings == [
+    Rounding { line: 6, item: "tea", unrounded: "0.333333...", amount: 0.33 },
+    Rounding { line: 6, item: "rice", unrounded: "0.666666...", amount: 0.67 },
+  ]
+}
+
+test "a charge with nothing to spread it by is refused" {
+  expect with_shipments("2026-02-01,charge,S9,,,1,,value") fails Mistake {
+    line: 6,
+    message: "no purchase has the ref S9",
+  }
+
+  expect with_shipments("2026-02-01,charge,S2,,,1,,value") fails Mistake {
+    line: 6,
+    message: "shipment S2 has no value to spread this charge by",
+  }
+
+  expect with_shipments("2026-02-01,charge,S2,,,1,,weight") fails Mistake { line: 5, .. }
+}
