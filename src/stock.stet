@@ -1,0 +1,87 @@
+// The units of one item that are on hand, under one costing method.
+import ./decimals { Money, Share }
+import ./ledger { Quantity }
+import ./lots { Lot }
+
+pub table Method | title: Str {
+  fifo           | "oldest first"
+  average        | "moving average"
+}
+
+type Layer { shipment: Text?, lot: Lot }
+
+// Oldest-first keeps a layer for each receipt. Moving average pools them all in a single layer.
+pub type Stock {
+  method: Method,
+  layers: List<Layer> = [],
+  oldest: Size = 0,  // the layers before this one are used up
+}
+
+pub data Shortage { on_hand: Quantity }
+
+pub fn Stock.new(method: Method) -> Stock { Stock { method } }
+
+pub spec fn Stock.quantity(self) -> Quantity { @layers.sum(layer => layer.lot.quantity) }
+pub spec fn Stock.value(self) -> Money { @layers.sum(layer => layer.lot.value) }
+
+pub fn Stock.on_hand(self) -> Lot {
+  claim result.quantity == @quantity() and result.value == @value()
+
+  var total = Lot.empty()
+  for layer in @layers { total.add(layer.lot) }
+  total
+}
+
+pub fn Stock.receive(edit self, lot: Lot, shipment: Str?) {
+  claim @quantity() == old @quantity() + lot.quantity
+  claim @value() == old @value() + lot.value
+
+  if @method is :average and @oldest < @layers.size {
+    @layers[@oldest].lot.add(lot)
+  } else {
+    @layers.push(Layer { shipment, lot })
+  }
+}
+
+// Takes out the oldest units, after any that are left of `preferred_shipment`.
+pub fn Stock.issue(
+  edit self,
+  quantity: Quantity,
+  preferred_shipment: Str?,
+  edit worked_out: List<Share>,
+) -> Lot {
+  require quantity > 0
+  claim if succeeds {
+    result.quantity == quantity and @quantity() == old @quantity() - quantity
+  }
+
+  claim if succeeds { result.value + @value() == old @value() }
+
+  var taken = Lot.empty()
+  if preferred_shipment is some(shipment) {
+    for at in @oldest..@layers.size {
+      invariant taken.quantity <= quantity and taken.quantity + @quantity() == old @quantity()
+      invariant taken.value + @value() == old @value()
+
+      if @layers[at].shipment == shipment {
+        @layers[at].fill(edit taken, quantity, edit worked_out)
+      }
+    }
+  }
+
+  while taken.quantity < quantity {
+    invariant taken.quantity <= quantity and taken.quantity + @quantity() == old @quantity()
+    invariant taken.value + @value() == old @value()
+
+    if @oldest == @layers.size { fail Shortage { on_hand: taken.quantity } }
+    @layers[@oldest].fill(edit taken, quantity, edit worked_out)
+    if @layers[@oldest].lot.quantity == 0 { @oldest += 1 }
+  }
+
+  taken
+}
+
+// Moves units to `taken`, until it has as many as are wanted or this layer is used up.
+fn Layer.fill(edit self, edit taken: Lot, wanted: Quantity, edit worked_out: List<Share>) {
+  taken.add(@lot.split_off(min(wanted - taken.quantity, @lot.quantity), edit worked_out))
+}
