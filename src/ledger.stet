@@ -17,6 +17,22 @@ pub type Kind =
   | customer_return
   | supplier_return(refund: Money)
 
+// What a movement adds to purchases, and to the units on hand.
+pub spec fn Movement.paid(self) -> Money {
+  match @kind {
+    :purchase(price, _) => price
+    :supplier_return(refund) => -refund
+    :sale | :customer_return => 0
+  }
+}
+
+pub spec fn Movement.quantity_in(self) -> Quantity {
+  match @kind {
+    :purchase(_, _) | :customer_return => @quantity
+    :sale | :supplier_return(_) => -@quantity
+  }
+}
+
 // A bill for freight, duty or the like. A credit note is a negative one.
 pub data Charge { line: Int, shipment: Text, amount: Money, basis: Basis }
 
@@ -33,3 +49,5 @@ pub data Ledger {
 pub data Mistake { line: Int, message: Text }
 
 pub fn month_of(date: Date) -> YearMonth { YearMonth { year: date.year, month: date.month } }
+
+pub fn show_quantity(quantity: Quantity) -> Text { quantity.text().without_trailing_zeros() }
