@@ -40,7 +40,7 @@ pub data Charge { line: Int, shipment: Text, amount: Money, basis: Basis }
 pub data Close { line: Int, first_open: YearMonth }
 
 pub data Ledger {
-  movements: List<Movement> = [],
+  movements: List<Movement> = [],  // by date, and by line within a day
   charges: List<Charge> = [],
   closes: List<Close> = [],
 }

@@ -36,6 +36,7 @@ fn parse_rows(text: Str) -> Ledger {
     if not parser.reader.row.all(cell => cell.is_blank()) { parser.add_row(edit book) }
   }
 
+  book.movements.sort_by(movement => movement.date)
   book
 }
 

@@ -1,0 +1,50 @@
+// Works out every item's cost from the start, as if each charge had come with its goods. That is
+// what carries a late bill through to the units that were already sold.
+import time { YearMonth }
+import ./decimals { Money, Share }
+import ./flows { Flow }
+import ./items { Item }
+import ./ledger { Movement, month_of }
+import ./shares { Rounding }
+import ./stock { Method }
+
+pub data ItemMonth { month: YearMonth, item: Text }
+
+pub type Replay {
+  pub readonly items: Map<Text, Item> = Map(),
+  pub readonly flows: Map<ItemMonth, Flow> = Map(),
+  pub readonly roundings: List<Rounding> = [],
+}
+  claim @flows.values().sum(flow => flow.stock) == @items.values().sum(item => item.stock.value())
+
+pub fn Replay.empty() -> Replay { Replay {} }
+
+// `charges` has what each movement bears.
+pub fn Replay.of(movements: [Movement], charges: [Money], method: Method) -> Replay {
+  require charges.size == movements.size
+  claim if succeeds {
+    result.flows.values().sum(flow => flow.purchases) == movements.sum(movement => movement.paid())
+  }
+
+  claim if succeeds {
+    result.flows.values().sum(flow => flow.charges) == charges.sum()
+  }
+
+  var items = Map<Text, Item>(), flows = Map<ItemMonth, Flow>(), roundings = List<Rounding>()
+  for at, movement in movements {
+    invariant flows.values().sum(f => f.purchases) == movements[..at].sum(done => done.paid())
+    invariant flows.values().sum(f => f.charges) == charges[..at].sum()
+    invariant flows.values().sum(f => f.stock) == items.values().sum(each => each.stock.value())
+
+    var worked_out = List<Share>()
+    edit item = items.get_or_insert(movement.item, Item(method))
+    flow = item.apply(movement, charges[at], edit worked_out)
+    key = ItemMonth { month: month_of(movement.date), item: movement.item }
+    flows.get_or_insert(key, Flow()).add(flow)
+    for share in worked_out {
+      shares.note_rounding(edit roundings, share, movement.line, movement.item)
+    }
+  }
+
+  Replay { items, flows, roundings }
+}
