@@ -26,3 +26,5 @@ pub fn Flow.add(edit self, other: Flow) {
   @sold += other.sold
   @stock += other.stock
 }
+
+pub fn Flow.reversed(self) -> Flow { Flow(-@purchases, -@charges, -@sold, -@stock) }

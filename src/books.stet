@@ -1,0 +1,91 @@
+// The books under one costing method. They're replayed at each close with what was known then, and
+// once more with the whole ledger. Only what differs from the replay before is booked.
+import time { YearMonth }
+import ./charges { allocate, purchases_by_shipment }
+import ./flows { Flow }
+import ./ledger { Close, Ledger, month_of }
+import ./replay { ItemMonth, Replay }
+import ./stock { Method }
+
+// A flow that belongs to `month`. If that was closed, it's booked in another, as a correction.
+pub data Entry { booked_in: YearMonth, month: YearMonth, item: Text, flow: Flow }
+
+pub fn Entry.is_correction(self) -> Bool { @booked_in != @month }
+
+pub type Books {
+  pub readonly method: Method,
+  pub readonly journal: List<Entry> = [],
+  pub readonly latest: Replay,
+  pub readonly first_open: YearMonth? = none,  // none until a month is closed
+}
+  // With its corrections, the journal comes to just what the latest replay does.
+  claim @journal.sum(entry => entry.flow.purchases) == @latest.flows.values().sum(f => f.purchases)
+  claim @journal.sum(entry => entry.flow.charges) == @latest.flows.values().sum(f => f.charges)
+  claim @journal.sum(entry => entry.flow.stock) == @latest.flows.values().sum(f => f.stock)
+
+pub fn Books.of(book: Ledger, method: Method) -> Books {
+  // Purchases and charges equal the cost of goods sold plus remaining stock.
+  claim if succeeds {
+    book.movements.sum(movement => movement.paid()) + book.charges.sum(charge => charge.amount)
+      == result.journal.sum(entry => entry.flow.sold)
+        + result.latest.items.values().sum(item => item.stock.value())
+  }
+
+  // This comes first so that a mistake is described as it stands in the whole ledger.
+  current = Replay.of(book.movements, allocate(book).charges, method)
+  var books = Books { method, latest: Replay.empty() }
+  for close in book.closes {
+    books.post(replay_at(close, book, method))
+    books.first_open = close.first_open
+  }
+
+  books.post(current)
+  books
+}
+
+// Replays the months that are being closed, from the rows above the close.
+fn replay_at(close: Close, book: Ledger, method: Method) -> Replay {
+  movements = book.movements.filter(movement => movement.line < close.line)
+  shipments = purchases_by_shipment(movements)
+
+  // A bill that came ahead of its goods waits for them.
+  bills = book.charges.filter(charge => charge.line < close.line and shipments.has(charge.shipment))
+  known = Ledger { movements, charges: bills }
+  count = known.movements.partition_point(movement => month_of(movement.date) < close.first_open)
+  Replay.of(known.movements[..count], allocate(known).charges[..count], method)
+}
+
+fn Books.post(edit self, take replay: Replay) {
+  // What was booked stays, and nothing is added to a closed month.
+  claim @journal[..old @journal.size] == old @journal
+  claim every entry in @journal[old @journal.size..] {
+    if @first_open is some(open) { entry.booked_in >= open }
+  }
+
+  // A correction is for a closed month, and appears in the first open one.
+  claim every entry in @journal[old @journal.size..] {
+    if entry.is_correction() {
+      entry.booked_in == @first_open and entry.month < entry.booked_in
+    }
+  }
+
+  @journal.append(entries_for(differences(@latest.flows, replay.flows), @first_open))
+  @latest = replay
+}
+
+fn differences(before: Map<ItemMonth, Flow>, after: Map<ItemMonth, Flow>) -> Map<ItemMonth, Flow> {
+  var changes = after
+  for key, flow in before { changes.get_or_insert(key, Flow()).add(flow.reversed()) }
+  changes
+}
+
+fn entries_for(changes: Map<ItemMonth, Flow>, first_open: YearMonth?) -> List<Entry> {
+  var entries = List<Entry>()
+  for key, flow in changes {
+    booked_in = if first_open is some(open) and key.month < open { open } else { key.month }
+    entry = Entry { booked_in, month: key.month, item: key.item, flow }
+    if flow != Flow() or not entry.is_correction() { entries.push(entry) }
+  }
+
+  entries
+}
