@@ -3,9 +3,10 @@ import ./books { Books, Entry }
 import ./decimals { Money }
 import ./flows { Flow }
 import ./ledger { Ledger, show_quantity }
+import ./months { statements }
 import ./tables { Table }
 
-pub type Section = stock | totals
+pub type Section = stock | totals | months | corrections
 
 pub type Report { fifo: Books, average: Books }
 
@@ -31,6 +32,20 @@ pub fn Report.table(self, section: Section) -> Table {
       figures: ["Purchases", "Charges", "Cost of goods sold", "Closing stock"],
       rows: [totals_row(@fifo), totals_row(@average)],
     }
+    :months => Table {
+      title: "Months, as booked",
+      labels: ["Method", "Month", "Status"],
+      figures: [
+        "Opening", "Purchases", "Charges", "Late costs", "COGS", "COGS correction", "Closing",
+      ],
+      rows: month_rows(@fifo) + month_rows(@average),
+    }
+    :corrections => Table {
+      title: "Corrections to closed months",
+      labels: ["Method", "Book in", "For", "Item"],
+      figures: ["Purchases", "Charges", "Cost of goods sold", "Stock"],
+      rows: correction_rows(@fifo) + correction_rows(@average),
+    }
   }
 }
 
@@ -42,6 +57,37 @@ fn Report.stock_row(self, item: Str) -> List<Text> {
 
 fn totals_row(kept: Books) -> List<Text> {
   row([kept.method.title], figures_of(total(kept.journal)))
+}
+
+fn month_rows(kept: Books) -> List<List<Text>> {
+  statements(kept).map(statement => {
+    status = if statement.is_closed { "closed" } else { "open" }
+    own = statement.own
+    late = statement.corrections
+    row(
+      [kept.method.title, "{statement.month}", status],
+      [
+        statement.opening,
+        own.purchases,
+        own.charges,
+        late.purchases + late.charges,
+        own.sold,
+        late.sold,
+        statement.closing(),
+      ],
+    )
+  })
+}
+
+fn correction_rows(kept: Books) -> List<List<Text>> {
+  var entries = kept.journal.filter(entry => entry.is_correction())
+  entries.sort_by(entry => (entry.booked_in, entry.month, entry.item[..]))
+  entries.map(
+    entry => row(
+      [kept.method.title, "{entry.booked_in}", "{entry.month}", entry.item],
+      figures_of(entry.flow),
+    )
+  )
 }
 
 fn total(entries: [Entry]) -> Flow {
