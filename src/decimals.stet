@@ -7,8 +7,8 @@ pub data Share { amount: Money, unrounded: Text? }
 
 pub port Decimals {
   // Returns amount * part / whole, to the nearest cent. Half a cent rounds up.
-  prorate(amount: Money, part: Int, whole: Int) readonly -> Share
+  prorate(amount: Money, part: Int, whole: Int) -> Share
 
   // Returns a share for each weight. The shares add up to the amount.
-  spread(amount: Money, weights: [Int]) readonly -> List<Share>
+  spread(amount: Money, weights: [Int]) -> List<Share>
 }

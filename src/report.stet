@@ -1,6 +1,7 @@
 // What the accountant gets: the books under both methods, as tables.
+import ./answer_cache { AnswerCache }
 import ./books { Books, Entry }
-import ./decimals { Money }
+import ./decimals { Decimals, Money }
 import ./flows { Flow }
 import ./ledger { Ledger, show_quantity }
 import ./months { statements }
@@ -11,7 +12,9 @@ pub type Section = stock | totals | months | corrections
 pub type Report { fifo: Books, average: Books }
 
 pub fn Report.of(book: Ledger) -> Report {
-  Report { fifo: Books.of(book, :fifo), average: Books.of(book, :average) }
+  with Decimals = AnswerCache() {
+    Report { fifo: Books.of(book, :fifo), average: Books.of(book, :average) }
+  }
 }
 
 pub fn Report.summary(self) -> Text {
