@@ -21,3 +21,5 @@ oldest first    2026-02  2026-01  coffee       0.00    66.67               33.34
 oldest first    2026-02  2026-01  tea          0.00    33.33               33.33   0.00
 moving average  2026-02  2026-01  coffee       0.00    66.67               22.22  44.45
 moving average  2026-02  2026-01  tea          0.00    33.33               33.33   0.00
+
+Rounded amounts: 7 (--table roundings lists them)

@@ -5,6 +5,7 @@ import ./charges { allocate, purchases_by_shipment }
 import ./flows { Flow }
 import ./ledger { Close, Ledger, month_of }
 import ./replay { ItemMonth, Replay }
+import ./shares { Rounding }
 import ./stock { Method }
 
 // A flow that belongs to `month`. If that was closed, it's booked in another, as a correction.
@@ -16,6 +17,7 @@ pub type Books {
   pub readonly method: Method,
   pub readonly journal: List<Entry> = [],
   pub readonly latest: Replay,
+  pub readonly charge_roundings: List<Rounding>,
   pub readonly first_open: YearMonth? = none,  // none until a month is closed
 }
   // With its corrections, the journal comes to just what the latest replay does.
@@ -32,8 +34,9 @@ pub fn Books.of(book: Ledger, method: Method) -> Books {
   }
 
   // This comes first so that a mistake is described as it stands in the whole ledger.
-  current = Replay.of(book.movements, allocate(book).charges, method)
-  var books = Books { method, latest: Replay.empty() }
+  allocation = allocate(book)
+  current = Replay.of(book.movements, allocation.charges, method)
+  var books = Books { method, latest: Replay.empty(), charge_roundings: allocation.roundings }
   for close in book.closes {
     books.post(replay_at(close, book, method))
     books.first_open = close.first_open

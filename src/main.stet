@@ -1,23 +1,31 @@
-// stockcost LEDGER
+// stockcost LEDGER [--table NAME [--csv]]
 import cli
 import io
 import system
 import ./ledger { Mistake }
 import ./ledger_csv
-import ./report { Report }
+import ./report { Report, Section }
 import ./shares { WrongAnswer }
 
 // Values stock oldest first and by moving average, with late charges carried through to goods sold.
 data Options {
   // a CSV file with the columns date, kind, ref, item, quantity, amount, weight, basis
   file: cli.File,
-}
+  section: Section?,  // print just this table
+  csv: Bool,          // print it as CSV
+} where not csv or section is not none, "--csv needs --table"
 
-Options is cli.Cli { file as "LEDGER" }
+Options is cli.Cli { file as "LEDGER", section as "--table" }
 
 fn run(options: Options) {
   valued = Report.of(ledger_csv.parse(io.read_text(options.file.path())))
-  io.with_stdout(print => print(valued.summary()))
+  output = match options.section {
+    none => valued.summary()
+    some(section) if options.csv => valued.table(section).as_csv()
+    some(section) => valued.table(section).as_text()
+  }
+
+  io.with_stdout(print => print(output))
 }
 
 fn report_error(exit_code: u8, message: Str) -> u8 {

@@ -15,6 +15,33 @@ test "the example gives its report" with scenarios {
   })
 }
 
+test "every rounding in the example is listed" with scenarios {
+  with_tool(() => {
+    expect run_command("in --table roundings --csv").stdout.lines() == [
+      "Method,Item,Line,Unrounded,Rounded",
+      "both,coffee,8,66.666666...,66.67",
+      "both,tea,8,33.333333...,33.33",
+      "oldest first,coffee,5,533.335,533.34",
+      "oldest first,coffee,9,53.334,53.33",
+      "moving average,coffee,5,572.223333...,572.22",
+      "moving average,coffee,9,57.222,57.22",
+      "moving average,coffee,10,114.444761...,114.44",
+    ]
+  })
+}
+
+test "one table is printed as text, or as CSV that a spreadsheet won't run" with scenarios {
+  with_tool(() => {
+    write_file("formula", csv_of(["2026-01-01,purchase,S1,=A1,1.5,3,,"]))
+    expect run_command("formula --table stock --csv").stdout.lines()
+      == ["Item,Quantity,Oldest first,Moving average", `"'=A1","1.5","3.00","3.00"`]
+    expect run_command("formula --table corrections").stdout
+      == "Corrections to closed months: none\n"
+    expect run_command("in --table months --csv").stdout.contains(`"open","1150.00","-130.00"`)
+    expect run_command("in --csv").exit_code == 2
+  })
+}
+
 test "a ledger that's wrong or missing gives no report" with scenarios {
   with_tool(() => {
     write_file("oversold", csv_of(["2026-01-01,sale,I1,tea,1,,,"]))

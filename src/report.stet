@@ -5,9 +5,10 @@ import ./decimals { Decimals, Money }
 import ./flows { Flow }
 import ./ledger { Ledger, show_quantity }
 import ./months { statements }
+import ./shares { Rounding }
 import ./tables { Table }
 
-pub type Section = stock | totals | months | corrections
+pub type Section = stock | totals | months | corrections | roundings
 
 pub type Report { fifo: Books, average: Books }
 
@@ -17,8 +18,15 @@ pub fn Report.of(book: Ledger) -> Report {
   }
 }
 
+// Nearly every sale can have a rounding, so the summary only counts them.
 pub fn Report.summary(self) -> Text {
-  Section.all.map(section => @table(section).as_text()).join("\n")
+  var text = ""
+  for section in Section.all {
+    if section is not :roundings { text.add("{@table(section).as_text()}\n") }
+  }
+
+  count = @fifo.charge_roundings.size + @fifo.latest.roundings.size + @average.latest.roundings.size
+  "{text}Rounded amounts: {count} (--table roundings lists them)\n"
 }
 
 pub fn Report.table(self, section: Section) -> Table {
@@ -48,6 +56,14 @@ pub fn Report.table(self, section: Section) -> Table {
       labels: ["Method", "Book in", "For", "Item"],
       figures: ["Purchases", "Charges", "Cost of goods sold", "Stock"],
       rows: correction_rows(@fifo) + correction_rows(@average),
+    }
+    :roundings => Table {
+      title: "Rounded amounts",
+      labels: ["Method", "Item"],
+      figures: ["Line", "Unrounded", "Rounded"],
+      rows: rounding_rows("both", @fifo.charge_roundings)
+        + rounding_rows(@fifo.method.title, @fifo.latest.roundings)
+        + rounding_rows(@average.method.title, @average.latest.roundings),
     }
   }
 }
@@ -91,6 +107,10 @@ fn correction_rows(kept: Books) -> List<List<Text>> {
       figures_of(entry.flow),
     )
   )
+}
+
+fn rounding_rows(method: Str, roundings: [Rounding]) -> List<List<Text>> {
+  roundings.map(each => [method, each.item, "{each.line}", each.unrounded, "{each.amount}"])
 }
 
 fn total(entries: [Entry]) -> Flow {
