@@ -43,7 +43,15 @@ pub fn Books.of(book: Ledger, method: Method) -> Books {
   }
 
   books.post(current)
+  proof journal_balances(books.journal)
   books
+}
+
+proof fn journal_balances(journal: [Entry]) {
+  claim journal.sum(entry => entry.flow.purchases) + journal.sum(entry => entry.flow.charges)
+    == journal.sum(entry => entry.flow.sold) + journal.sum(entry => entry.flow.stock)
+
+  if journal.size > 0 { journal_balances(journal[..journal.size - 1]) }
 }
 
 // Replays the months that are being closed, from the rows above the close.
@@ -77,12 +85,23 @@ fn Books.post(edit self, take replay: Replay) {
 }
 
 fn differences(before: Map<ItemMonth, Flow>, after: Map<ItemMonth, Flow>) -> Map<ItemMonth, Flow> {
+  claim result.values().sum(f => f.purchases)
+    == after.values().sum(f => f.purchases) - before.values().sum(f => f.purchases)
+  claim result.values().sum(f => f.charges)
+    == after.values().sum(f => f.charges) - before.values().sum(f => f.charges)
+  claim result.values().sum(f => f.stock)
+    == after.values().sum(f => f.stock) - before.values().sum(f => f.stock)
+
   var changes = after
   for key, flow in before { changes.get_or_insert(key, Flow()).add(flow.reversed()) }
   changes
 }
 
 fn entries_for(changes: Map<ItemMonth, Flow>, first_open: YearMonth?) -> List<Entry> {
+  claim result.sum(entry => entry.flow.purchases) == changes.values().sum(f => f.purchases)
+  claim result.sum(entry => entry.flow.charges) == changes.values().sum(f => f.charges)
+  claim result.sum(entry => entry.flow.stock) == changes.values().sum(f => f.stock)
+
   var entries = List<Entry>()
   for key, flow in changes {
     booked_in = if first_open is some(open) and key.month < open { open } else { key.month }
