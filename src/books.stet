@@ -3,7 +3,7 @@
 import time { YearMonth }
 import ./charges { allocate, purchases_by_shipment }
 import ./flows { Flow }
-import ./ledger { Close, Ledger, month_of }
+import ./ledger { Close, Ledger, Mistake, month_of }
 import ./replay { ItemMonth, Replay }
 import ./shares { Rounding }
 import ./stock { Method }
@@ -63,7 +63,12 @@ fn replay_at(close: Close, book: Ledger, method: Method) -> Replay {
   bills = book.charges.filter(charge => charge.line < close.line and shipments.has(charge.shipment))
   known = Ledger { movements, charges: bills }
   count = known.movements.partition_point(movement => month_of(movement.date) < close.first_open)
-  Replay.of(known.movements[..count], allocate(known).charges[..count], method)
+  Replay.of(known.movements[..count], allocate(known).charges[..count], method) catch Mistake(e) {
+    fail Mistake {
+      ..e,
+      message: "{e.message}, going by the rows above the close on line {close.line}",
+    }
+  }
 }
 
 fn Books.post(edit self, take replay: Replay) {

@@ -53,6 +53,17 @@ test "a bill or a sale that's ahead of its goods at a close waits for them" {
   ]) == ["3 for 3: 10.00 4.00 7.00 7.00"]
 }
 
+test "a month can't have been closed with goods sold that weren't yet entered" {
+  expect after_january([
+    "2026-02-10,sale,I2,tea,6,,,",
+    "2026-02-28,close,,,,,,",
+    "2026-02-01,purchase,S2,tea,2,10,,",
+  ]) fails Mistake {
+    line: 5,
+    message: "only 5 of tea in stock on 2026-02-10, going by the rows above the close on line 6",
+  }
+}
+
 // Generated rows follow these, so that most of them find something to sell, return or charge.
 const opening_rows: [Row] = [
   Row { month: 1, ref: :a, item: :a, units: 7, cents: 1000, kind: :purchase(1) },

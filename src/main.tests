@@ -55,6 +55,19 @@ test "a ledger that's wrong or missing gives no report" with scenarios {
   })
 }
 
+test "the largest numbers that a ledger may hold are valued to the cent" {
+  valued = Report.of(ledger_csv.parse(csv_of([
+    "2026-01-01,purchase,S1,tea,300000000000000,9000000000000000,1000000000000000,",
+    "2026-01-02,sale,I1,tea,300000000000000,,,",
+    "2026-01-31,close,,,,,,",
+    "2026-02-01,charge,S1,,,1000000000000000,,weight",
+    "9999-12-31,customer_return,I1,tea,100000000000000,,,",
+  ])))
+  expect valued.summary().contains("100000000000000  3333333333333333.33  3333333333333333.33")
+}
+
+expect Report.of(ledger_csv.parse(csv_of([]))).summary().starts_with("Closing stock: none\n")
+
 test "a damaged ledger is valued or refused, without a panic" (position: u16, new_byte: u8?) {
   var input = copy example.bytes
   index = Int(position) % input.size
