@@ -1,0 +1,51 @@
+#!/usr/bin/env python3
+"""Runs the built program on three years of trade, in which every freight bill is a month late."""
+import calendar
+import csv
+import os
+import random
+import subprocess
+from decimal import Decimal
+
+MONTHS, SHIPMENTS_A_MONTH, ITEMS = 36, 60, 1000
+FREIGHT = Decimal("77.77")
+
+
+def write_ledger(file):
+    """Writes over 100,000 rows that end with everything sold, and returns what was spent."""
+    random.seed(1)
+    spent, on_hand = Decimal(0), [0] * ITEMS
+    print("date,kind,ref,item,quantity,amount,weight,basis", file=file)
+    for count in range(MONTHS):
+        year, month = 2024 + count // 12, count % 12 + 1
+        date = f"{year}-{month:02}-{calendar.monthrange(year, month)[1]}"
+        for shipment in range(SHIPMENTS_A_MONTH):
+            ref = f"{count}-{shipment}"
+            for item in random.sample(range(ITEMS), 8):
+                price, weight = Decimal(random.randrange(100_000)) / 100, random.randrange(1, 99)
+                print(f"{date},purchase,S{ref},item{item},50,{price},{weight},", file=file)
+                spent += price
+                sales = [random.randrange(7, 10) for _ in range(5)]
+                on_hand[item] += 50 - sum(sales)
+                for number, units in enumerate(sales):
+                    print(f"{date},sale,I{ref}-{number},item{item},{units},,,", file=file)
+            if count > 0:
+                print(f"{date},charge,S{count - 1}-{shipment},,,{FREIGHT},,weight", file=file)
+                spent += FREIGHT
+        print(f"{date},close,,,,,,", file=file)
+
+    for item, units in enumerate(on_hand):
+        if units > 0:
+            print(f"2027-01-01,sale,last,item{item},{units},,,", file=file)
+    return spent
+
+
+with open("ledger.csv", "w") as ledger:
+    spent = write_ledger(ledger)
+
+command = [os.environ["PROGRAM"], "ledger.csv", "--table", "totals", "--csv"]
+totals = list(csv.DictReader(subprocess.check_output(command, text=True).splitlines()))
+assert len(totals) == 2, totals
+for row in totals:
+    assert Decimal(row["Purchases"]) + Decimal(row["Charges"]) == spent, row
+    assert Decimal(row["Cost of goods sold"]) == spent and row["Closing stock"] == "0.00", row
