@@ -16,3 +16,21 @@ SPEC.md is silent on these. Each says what the program does until the owner deci
 4. A charge is spread in full, and each line of its shipment bears its fair share, to within a cent.
 5. A late bill ends up costing the goods, sold or not, just as if it had come on time.
 6. Every amount that had to be rounded is reported.
+
+## Other rules
+- Movements are costed in date order, and in the file's order within a day.
+- Half a cent rounds up. The units that stay keep the rest of the value, so the last ones out take all that's left.
+- A charge's spare cents go to the largest remainders. A tie goes to the purchase that arrived first.
+- Spreading by value goes by the purchase price, without earlier charges.
+- A charge covers every purchase with its ref, including those entered after it and units that went back to the supplier.
+- A charge is refused if the ledger has no such shipment, if a weight that it needs is missing, or if the weights or values add up to zero. If it's above a `close` and its shipment is below, it waits for the goods.
+- Credits may not bring a purchase's cost below zero.
+- A customer's return comes back at the recalculated cost of its sale. Under oldest first it's then the newest stock.
+- A return to a supplier leaves at the current average, or under oldest first from what's left of its own shipment and then from the oldest stock.
+- Returns can't exceed what their sale or shipment had of that item. Rows with the same kind, ref and item count as one for that.
+- Any row dated in a closed month and entered below its `close` is a correction, as a late charge is.
+- The rows above a `close` have to be possible on their own, for the months that it closes.
+- The months table leaves out months in which nothing was booked.
+- The roundings are those of the final recalculation, and not of closed months as they were first booked.
+- Items and refs are compared exactly, apart from the spaces around them. There's one currency.
+- Ignoring signs, a ledger's amounts may add up to 10^16, and its quantities and its weights to 10^15 each, so that no total can overflow.
