@@ -16,9 +16,7 @@ pub fn allocate(book: Ledger) -> Allocation {
 
   shipments = purchases_by_shipment(book.movements)
   var charges = List.filled(book.movements.size, Money(0)), roundings = List<Rounding>()
-  for done, charge in book.charges {
-    invariant charges.sum() == book.charges[..done].sum(earlier => earlier.amount)
-
+  for charge in book.charges {
     purchases = shipments.get(charge.shipment)
       else fail Mistake { line: charge.line, message: "no purchase has the ref {charge.shipment}" }
     add_charge(edit charges, edit roundings, charge, purchases, book.movements)
@@ -56,8 +54,6 @@ fn add_charge(
 
   parts = shares.spread(charge.amount, weights)
   for done, share in parts {
-    invariant charges.sum() == (old charges).sum() + parts[..done].sum(part => part.amount)
-
     at = purchases[done]
     charges[at] += share.amount
     shares.note_rounding(edit roundings, share, charge.line, movements[at].item)

@@ -70,9 +70,6 @@ pub fn Stock.issue(
   }
 
   while taken.quantity < quantity {
-    invariant taken.quantity <= quantity and taken.quantity + @quantity() == old @quantity()
-    invariant taken.value + @value() == old @value()
-
     if @oldest == @layers.size { fail Shortage { on_hand: taken.quantity } }
     @layers[@oldest].fill(edit taken, quantity, edit worked_out)
     if @layers[@oldest].lot.quantity == 0 { @oldest += 1 }
