@@ -80,7 +80,7 @@ fn Books.post(edit self, take replay: Replay) {
 
   // A correction is for a closed month, and appears in the first open one.
   claim every entry in @journal[old @journal.size..] {
-    if entry.is_correction() {
+    if entry.booked_in != entry.month {
       entry.booked_in == @first_open and entry.month < entry.booked_in
     }
   }

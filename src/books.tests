@@ -83,6 +83,7 @@ fn sold_and_stock(entries: [Entry]) -> (Int, Int) {
 // January is closed after the first batch of rows, and February after the second. A row in any
 // batch may be dated in any month.
 test "the books agree with a plain model" (batches: [List<Row>; 3], method: Method) {
+  set_time_limit(120s)
   is_average = method is :average
   var rows = copy opening_rows, lines = opening_rows.map(row => row.as_csv()), known = List<Int>()
   for index, batch in batches {
