@@ -57,12 +57,12 @@ proof fn journal_balances(journal: [Entry]) {
 // Replays the months that are being closed, from the rows above the close.
 fn replay_at(close: Close, book: Ledger, method: Method) -> Replay {
   movements = book.movements.filter(movement => movement.line < close.line)
-  shipments = purchases_by_shipment(movements)
+  count = movements.partition_point(movement => month_of(movement.date) < close.first_open)
+  shipments = purchases_by_shipment(movements[..count])
 
-  // A bill that came ahead of its goods waits for them.
+  // A bill waits for its goods, if none of them had arrived in these months.
   bills = book.charges.filter(charge => charge.line < close.line and shipments.has(charge.shipment))
   known = Ledger { movements, charges: bills }
-  count = known.movements.partition_point(movement => month_of(movement.date) < close.first_open)
   Replay.of(known.movements[..count], allocate(known).charges[..count], method) catch Mistake(e) {
     fail Mistake {
       ..e,

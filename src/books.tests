@@ -53,6 +53,16 @@ test "a bill or a sale that's ahead of its goods at a close waits for them" {
   ]) == ["3 for 3: 10.00 4.00 7.00 7.00"]
 }
 
+test "a close isn't refused over a bill for goods that arrive in an open month" {
+  // Above the close, S2 has only a free sample, so there's no value to spread its bill by.
+  expect after_january([
+    "2026-03-01,purchase,S2,rice,1,0,,",
+    "2026-02-20,charge,S2,,,4,,value",
+    "2026-02-28,close,,,,,,",
+    "2026-03-02,purchase,S2,rice,2,10,,",
+  ]) == ["3 for 3: 10.00 4.00 0.00 14.00"]
+}
+
 test "a month can't have been closed with goods sold that weren't yet entered" {
   expect after_january([
     "2026-02-10,sale,I2,tea,6,,,",
