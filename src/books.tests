@@ -1,6 +1,4 @@
-import ./ledger { Mistake, Quantity }
-import ./model { Name, Row, position }
-import ./months { statements }
+import ./ledger { Mistake }
 import ./samples { ledger_of }
 
 // Returns what's booked once January has been closed with half of a shipment sold. An entry reads
@@ -72,59 +70,4 @@ test "a month can't have been closed with goods sold that weren't yet entered" {
     line: 5,
     message: "only 5 of tea in stock on 2026-02-10, going by the rows above the close on line 6",
   }
-}
-
-// Generated rows follow these, so that most of them find something to sell, return or charge.
-const opening_rows: [Row] = [
-  Row { month: 1, ref: :a, item: :a, units: 7, cents: 1000, kind: :purchase(1) },
-  Row { month: 1, ref: :a, item: :b, units: 6, cents: 2003, kind: :purchase(2) },
-  Row { month: 1, ref: :b, item: :a, units: 7, cents: 3001, kind: :purchase(3) },
-  Row { month: 1, ref: :a, item: :a, units: 5, cents: 0, kind: :sale },
-]
-
-fn books_of(lines: [Text], method: Method) -> Books {
-  Books.of(ledger_of([lines.join("\n")]), method)
-}
-
-fn sold_and_stock(entries: [Entry]) -> (Int, Int) {
-  (entries.sum(entry => entry.flow.sold.units), entries.sum(entry => entry.flow.stock.units))
-}
-
-// January is closed after the first batch of rows, and February after the second. A row in any
-// batch may be dated in any month.
-test "the books agree with a plain model" (batches: [List<Row>; 3], method: Method) {
-  set_time_limit(120s)
-  is_average = method is :average
-  var rows = copy opening_rows, lines = opening_rows.map(row => row.as_csv()), known = List<Int>()
-  for index, batch in batches {
-    for row in batch {
-      if Name.all.all(item => position(rows + [row], item, 4, is_average) is not none) {
-        rows.push(row)
-        lines.push(row.as_csv())
-      } else {
-        expect books_of(lines + [row.as_csv()], method) fails Mistake { .. }
-      }
-    }
-
-    known.push(rows.size)
-    lines.push(["2026-01-31,close,,,,,,", "2026-02-28,close,,,,,,", ""][index])
-  }
-
-  books = books_of(lines, method)
-  for item in Name.all {
-    entries = books.journal.filter(entry => entry.item == item.name)
-    for month in 1..=4 {
-      then = position(rows[..known[min(month, 3) - 1]], item, month, is_average) else panic("valid")
-      now = position(rows, item, month, is_average) else panic("valid")
-      expect sold_and_stock(entries.filter(e => e.booked_in.month <= month))
-        == (then.sold, then.stock)
-      expect sold_and_stock(entries.filter(e => e.month.month <= month)) == (now.sold, now.stock)
-    }
-
-    last = position(rows, item, 4, is_average) else panic("valid")
-    on_hand = books.latest.items[item.name].stock.on_hand()
-    expect on_hand.quantity == Quantity(last.units) and on_hand.value.units == last.stock
-  }
-
-  expect statements(books).last()?.closing() == books.journal.sum(entry => entry.flow.stock)
 }

@@ -1,77 +1,162 @@
-// A slow, plain costing that shares no code with the program, and doesn't use Python.
+// A slow, plain costing that shares no code with the program, and doesn't use Python. Amounts are
+// in cents, and quantities and weights in thousandths.
 
-pub type Cents = Int where 0 <= it <= 100_000
+// They cross a new year, and two of them differ only in the year.
+pub table Month | number: Int | last_day: Int {
+  november      | 10          | 30
+  december      | 11          | 31
+  january       | 12          | 31
+  february      | 13          | 28
+  next_november | 22          | 30
+}
+
+pub table Scale | thousandths: Int {
+  whole         | 1000
+  quarter       | 250
+  thousandth    | 1
+}
+
+// With so few of each, rows often share a day, an item or a ref, and often use up a lot exactly.
+pub type Day = first | middle | last
+pub type Item = rice | tea
+pub type Ref = a | b | c
 pub type Few = Int where 1 <= it <= 7
-pub type Month = Int where 1 <= it <= 4
-pub type Name = a | b  // With only two, rows often share an item or a ref.
+pub type Cents = Int where 0 <= it <= 100_000
+pub data Measure { count: Few, scale: Scale = :whole }
 
-pub data Row { month: Month, ref: Name, item: Name, units: Few, cents: Cents, kind: RowKind }
+pub data Row {
+  month: Month,
+  day: Day = :middle,
+  ref: Ref,
+  item: Item,
+  units: Measure,
+  cents: Cents = 0,
+  kind: RowKind,
+}
 
 pub type RowKind =
-  | purchase(weight: Few)
+  | purchase(weight: Measure)
   | sale
   | customer_return
   | supplier_return
   | charge(by_weight: Bool, is_credit: Bool)
+  | close
 
-pub data Position { units: Int, stock: Int, sold: Int }
-data Batch { from: Name?, units: Int, cents: Int }
+// What one movement did.
+pub data Effect {
+  month: Int,
+  item: Item,
+  units: Int,
+  purchases: Int,
+  charges: Int,
+  sold: Int,
+  stock: Int,
+}
 
-// The item at the end of a month, or none if its rows can't have happened.
-pub fn position(rows: [Row], item: Name, through: Int, is_average: Bool) -> Position? {
-  var batches = List<Batch>(), sold = 0, bought = [0, 0], sold_units = [0, 0], sold_cents = [0, 0]
-  for month in 1..=through {
-    for at, row in rows {
-      if row.month != month or row.item != item { continue }
-      ref = Int(row.ref)
-      match row.kind {
-        :purchase(_) => {
-          cents = row.cents + rows.sum(bill => share_of(bill, at, rows))
-          if cents < 0 { return none }
-          batches.push(Batch { from: row.ref, units: row.units, cents })
-          bought[ref] += row.units
-        }
-        :sale => {
-          cents = try take_out(edit batches, row.units, none)
-          sold += cents
-          sold_units[ref] += row.units
-          sold_cents[ref] += cents
-        }
-        :customer_return => {
-          if row.units > sold_units[ref] { return none }
-          cents = nearest(sold_cents[ref] * row.units, sold_units[ref])
-          batches.push(Batch { from: none, units: row.units, cents })
-          sold -= cents
-          sold_units[ref] -= row.units
-          sold_cents[ref] -= cents
-        }
-        :supplier_return => {
-          if row.units > bought[ref] { return none }
-          bought[ref] -= row.units
-          sold += (try take_out(edit batches, row.units, row.ref)) - row.cents
-        }
-        :charge(_, _) => {}
-      }
+pub data Costing { effects: List<Effect> = [] }
 
-      if is_average {
-        batches = [
-          Batch { from: none, units: batches.sum(b => b.units), cents: batches.sum(b => b.cents) },
-        ]
-      }
+data Batch { from: Ref?, units: Int, cents: Int }
+
+data Shelf {
+  batches: List<Batch> = [],
+  bought: [Int; 3] = [0; 3],
+  sold_units: [Int; 3] = [0; 3],
+  sold_cents: [Int; 3] = [0; 3],
+}
+
+// Later than any row.
+pub const end_of_time = 99
+
+// Whether the program should accept this ledger.
+pub fn is_valid(rows: [Row], is_average: Bool) -> Bool {
+  var closed = -1
+  for at, row in rows {
+    if row.kind is :charge(_, _) and not has_arrived(row.ref, rows, end_of_time) { return false }
+    if row.kind is :close {
+      if row.month.number <= closed { return false }
+      closed = row.month.number
+      if costing(rows[..at], closed, is_average) is none { return false }
     }
   }
 
-  Position { units: batches.sum(b => b.units), stock: batches.sum(b => b.cents), sold }
+  costing(rows, end_of_time, is_average) is not none
 }
 
-fn nearest(numerator: Int, denominator: Int) -> Int {
-  (2 * numerator + denominator) / (2 * denominator)
+// Costs the months up to and including `through`, or returns none if they can't have happened.
+pub fn costing(rows: [Row], through: Int, is_average: Bool) -> Costing? {
+  var costed = Costing {}, borne = List.filled(rows.size, 0), shelves = [Shelf {}, Shelf {}]
+  in_order = List.filled_by(rows.size, at => at).sorted_by(at => arrival(rows, at))
+  for bill in rows {
+    :charge(by_weight, is_credit) = bill.kind else continue
+    if not has_arrived(bill.ref, rows, through) { continue }
+    sizes = rows.map(row => size_of(row, bill.ref, by_weight))
+    if sizes.sum() == 0 { return none }
+    for at in in_order {
+      cents = share_of(bill.cents, sizes, at, rows)
+      borne[at] += if is_credit { -cents } else { cents }
+    }
+  }
+
+  for at in in_order {
+    row = rows[at]
+    if row.month.number > through or row.kind is :charge(_, _) | :close { continue }
+    edit shelf = shelves[Int(row.item)]
+    before = pooled(shelf.batches)
+    (purchases, sold) = try shelf.apply(row, borne[at])
+    after = pooled(shelf.batches)
+    if is_average { shelf.batches = [after] }
+    costed.effects.push(Effect {
+      month: row.month.number,
+      item: row.item,
+      units: after.units - before.units,
+      purchases,
+      charges: borne[at],
+      sold,
+      stock: after.cents - before.cents,
+    })
+  }
+
+  costed
 }
 
-fn take_out(edit batches: List<Batch>, units: Int, first: Name?) -> Int? {
+// Returns what the row adds to purchases, and to the cost of goods sold.
+fn Shelf.apply(edit self, row: Row, charges: Int) -> (Int, Int)? {
+  ref = Int(row.ref)
+  units = row.units.thousandths()
+  match row.kind {
+    :purchase(_) => {
+      if row.cents + charges < 0 { return none }
+      @batches.push(Batch { from: row.ref, units, cents: row.cents + charges })
+      @bought[ref] += units
+      (Int(row.cents), 0)
+    }
+    :sale => {
+      cents = try @take_out(units, none)
+      @sold_units[ref] += units
+      @sold_cents[ref] += cents
+      (0, cents)
+    }
+    :customer_return => {
+      if units > @sold_units[ref] { return none }
+      cents = nearest(@sold_cents[ref] * units, @sold_units[ref])
+      @batches.push(Batch { from: none, units, cents })
+      @sold_units[ref] -= units
+      @sold_cents[ref] -= cents
+      (0, -cents)
+    }
+    :supplier_return => {
+      if units > @bought[ref] { return none }
+      @bought[ref] -= units
+      (-row.cents, (try @take_out(units, row.ref)) - row.cents)
+    }
+    :charge(_, _) | :close => panic("it isn't a movement")
+  }
+}
+
+fn Shelf.take_out(edit self, units: Int, first: Ref?) -> Int? {
   var wanted = units, cents = 0
   for any_will_do in [first is none, true] {
-    for edit batch in batches {
+    for edit batch in @batches {
       count = min(wanted, batch.units)
       if count == 0 or not (any_will_do or batch.from == first) { continue }
       cost = nearest(batch.cents * count, batch.units)
@@ -85,30 +170,59 @@ fn take_out(edit batches: List<Batch>, units: Int, first: Name?) -> Int? {
   if wanted == 0 { cents } else { none }
 }
 
-// What rows[at] bears of a bill, by the largest remainder.
-fn share_of(bill: Row, at: Int, rows: [Row]) -> Int {
-  :charge(by_weight, is_credit) = bill.kind else return 0
-  sizes: List<Int> = rows.map(row => match row.kind {
-    :purchase(weight) if row.ref == bill.ref => if by_weight { Int(weight) } else { Int(row.cents) }
-    else => 0
-  })
+fn pooled(batches: [Batch]) -> Batch {
+  Batch { from: none, units: batches.sum(b => b.units), cents: batches.sum(b => b.cents) }
+}
 
+fn nearest(numerator: Int, denominator: Int) -> Int {
+  (2 * numerator + denominator) / (2 * denominator)
+}
+
+fn arrival(rows: [Row], at: Int) -> (Int, Int, Int) {
+  (rows[at].month.number, Int(rows[at].day), at)
+}
+
+fn has_arrived(shipment: Ref, rows: [Row], through: Int) -> Bool {
+  rows.any(row => row.kind is :purchase(_) and row.ref == shipment and row.month.number <= through)
+}
+
+fn size_of(row: Row, shipment: Ref, by_weight: Bool) -> Int {
+  :purchase(weight) = row.kind else return 0
+  if row.ref != shipment { 0 } else if by_weight { weight.thousandths() } else { row.cents }
+}
+
+// What rows[at] bears of a bill, by the largest remainder.
+fn share_of(bill: Int, sizes: [Int], at: Int, rows: [Row]) -> Int {
   if sizes[at] == 0 { return 0 }
   whole = sizes.sum()
-  spare = bill.cents - sizes.sum(size => bill.cents * size / whole)
+  spare = bill - sizes.sum(size => bill * size / whole)
 
   // A tie goes to the purchase that arrived first.
-  ranks = List.filled_by(rows.size, i => (-(bill.cents * sizes[i] % whole), Int(rows[i].month), i))
+  ranks = List.filled_by(rows.size, i => (-(bill * sizes[i] % whole), arrival(rows, i)))
   ahead = ranks.count(rank => rank < ranks[at])
-  cents = bill.cents * sizes[at] / whole + (if ahead < spare { 1 } else { 0 })
-  if is_credit { -cents } else { cents }
+  bill * sizes[at] / whole + (if ahead < spare { 1 } else { 0 })
+}
+
+fn Measure.thousandths(self) -> Int { @count * @scale.thousandths }
+
+// Months are numbered from 0, which is January 2026.
+pub fn show_month(number: Int) -> Text { "{2026 + number / 12}-{(number % 12 + 1).zero_pad(2)}" }
+
+pub fn show_cents(cents: Int) -> Text {
+  sign = if cents < 0 { "-" } else { "" }
+  "{sign}{cents.abs() / 100}.{(cents.abs() % 100).zero_pad(2)}"
+}
+
+pub fn show_thousandths(count: Int) -> Text {
+  "{count / 1000}.{(count % 1000).zero_pad(3)}".without_trailing_zeros()
 }
 
 pub fn Row.as_csv(self) -> Text {
-  amount = "{@cents / 100}.{(@cents % 100).zero_pad(2)}"
-  goods = "{@ref.name},{@item.name},{@units}"
-  "2026-0{@month}-15," + match @kind {
-    :purchase(weight) => "purchase,{goods},{amount},{weight},"
+  day = if @kind is :close { @month.last_day } else { [1, 15, @month.last_day][Int(@day)] }
+  amount = show_cents(@cents)
+  goods = "{@ref.name},{@item.name},{show_thousandths(@units.thousandths())}"
+  "{show_month(@month.number)}-{day.zero_pad(2)}," + match @kind {
+    :purchase(weight) => "purchase,{goods},{amount},{show_thousandths(weight.thousandths())},"
     :sale => "sale,{goods},,,"
     :customer_return => "customer_return,{goods},,,"
     :supplier_return => "supplier_return,{goods},{amount},,"
@@ -117,5 +231,6 @@ pub fn Row.as_csv(self) -> Text {
       basis = if by_weight { "weight" } else { "value" }
       "charge,{@ref.name},,,{sign}{amount},,{basis}"
     }
+    :close => "close,,,,,,"
   }
 }

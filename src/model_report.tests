@@ -1,0 +1,107 @@
+// The rows that each table should have, going by the model.
+import ./model { Effect, Item, Row, costing, end_of_time, show_cents, show_month, show_thousandths }
+
+const methods: [(Str, Bool)] = [("oldest first", false), ("moving average", true)]
+
+// Every month that a row can be in, and every one that can be the first open month.
+const months: [Int] = [10, 11, 12, 13, 14, 22, 23]
+
+fn effects(rows: [Row], through: Int, is_average: Bool) -> List<Effect> {
+  costed = costing(rows, through, is_average) else panic("the ledger is valid")
+  costed.effects
+}
+
+// The position of the row that closed a month.
+fn close_of(month: Int, rows: [Row]) -> Int? {
+  rows.find_where(row => row.kind is :close and row.month.number >= month)
+}
+
+// Everything up to the end of a month, as it was understood when that month was closed.
+fn as_booked(rows: [Row], month: Int, is_average: Bool) -> List<Effect> {
+  effects(rows[..close_of(month, rows) else rows.size], month, is_average)
+}
+
+// Purchases, charges, cost of goods sold and stock.
+fn sums(all: [Effect], counts: fn(Effect) -> Bool) -> [Int; 4] {
+  some_of = all.filter(counts)
+  [
+    some_of.sum(effect => effect.purchases),
+    some_of.sum(effect => effect.charges),
+    some_of.sum(effect => effect.sold),
+    some_of.sum(effect => effect.stock),
+  ]
+}
+
+fn change(was: [Int; 4], now: [Int; 4]) -> List<Int> { List.filled_by(4, at => now[at] - was[at]) }
+
+fn line(labels: List<Text>, cents: [Int]) -> List<Text> { labels + cents.map(show_cents) }
+
+pub fn stock_rows(rows: [Row]) -> List<List<Text>> {
+  fifo = effects(rows, end_of_time, false)
+  average = effects(rows, end_of_time, true)
+  Item.all.filter(item => fifo.any(effect => effect.item == item)).map(item => {
+    units = fifo.filter(effect => effect.item == item).sum(effect => effect.units)
+    line(
+      [item.name, show_thousandths(units)],
+      [
+        sums(fifo, effect => effect.item == item)[3],
+        sums(average, effect => effect.item == item)[3],
+      ],
+    )
+  })
+}
+
+pub fn totals_rows(rows: [Row]) -> List<List<Text>> {
+  methods.map(((title, is_average)) => {
+    line([title], sums(effects(rows, end_of_time, is_average), _ => true))
+  })
+}
+
+pub fn month_rows(rows: [Row]) -> List<List<Text>> {
+  var lines = List<List<Text>>()
+  corrections = correction_rows(rows)
+  for (title, is_average) in methods {
+    for month in months {
+      was = as_booked(rows, month - 1, is_average)
+      now = as_booked(rows, month, is_average)
+      is_corrected = corrections.any(cells => cells[0] == title and cells[1] == show_month(month))
+      if not (is_corrected or now.any(effect => effect.month == month)) { continue }
+
+      opening = sums(was, _ => true)
+      own = sums(now, effect => effect.month == month)
+      late = change(opening, sums(now, effect => effect.month < month))
+      status = if close_of(month, rows) is none { "open" } else { "closed" }
+      lines.push(
+        line(
+          [title, show_month(month), status],
+          [opening[3], own[0], own[1], late[0] + late[1], own[2], late[2], sums(now, _ => true)[3]],
+        )
+      )
+    }
+  }
+
+  lines
+}
+
+pub fn correction_rows(rows: [Row]) -> List<List<Text>> {
+  var lines = List<List<Text>>()
+  for (title, is_average) in methods {
+    for booked_in in months {
+      was = as_booked(rows, booked_in - 1, is_average)
+      now = as_booked(rows, booked_in, is_average)
+      for month in months.filter(month => month < booked_in) {
+        for item in Item.all {
+          cents = change(
+            sums(was, effect => effect.month == month and effect.item == item),
+            sums(now, effect => effect.month == month and effect.item == item),
+          )
+          if cents.any(each => each != 0) {
+            lines.push(line([title, show_month(booked_in), show_month(month), item.name], cents))
+          }
+        }
+      }
+    }
+  }
+
+  lines
+}
