@@ -53,7 +53,14 @@ pub data Effect {
   stock: Int,
 }
 
-pub data Costing { effects: List<Effect> = [] }
+// A share that came to numerator / denominator cents, which isn't a whole number of them.
+pub data Rounded { line: Int, item: Item, numerator: Int, denominator: Int, cents: Int }
+
+pub data Costing {
+  effects: List<Effect> = [],
+  rounded_charges: List<Rounded> = [],
+  rounded_costs: List<Rounded> = [],
+}
 
 data Batch { from: Ref?, units: Int, cents: Int }
 
@@ -62,6 +69,7 @@ data Shelf {
   bought: [Int; 3] = [0; 3],
   sold_units: [Int; 3] = [0; 3],
   sold_cents: [Int; 3] = [0; 3],
+  fractions: List<(Int, Int)> = [],  // the shares that the current row has needed
 }
 
 // Later than any row.
@@ -86,14 +94,25 @@ pub fn is_valid(rows: [Row], is_average: Bool) -> Bool {
 pub fn costing(rows: [Row], through: Int, is_average: Bool) -> Costing? {
   var costed = Costing {}, borne = List.filled(rows.size, 0), shelves = [Shelf {}, Shelf {}]
   in_order = List.filled_by(rows.size, at => at).sorted_by(at => arrival(rows, at))
-  for bill in rows {
+  for bill_at, bill in rows {
     :charge(by_weight, is_credit) = bill.kind else continue
     if not has_arrived(bill.ref, rows, through) { continue }
     sizes = rows.map(row => size_of(row, bill.ref, by_weight))
     if sizes.sum() == 0 { return none }
     for at in in_order {
-      cents = share_of(bill.cents, sizes, at, rows)
-      borne[at] += if is_credit { -cents } else { cents }
+      sign = if is_credit { -1 } else { 1 }
+      cents = sign * share_of(bill.cents, sizes, at, rows)
+      borne[at] += cents
+      numerator = sign * bill.cents * sizes[at]
+      if numerator % sizes.sum() != 0 {
+        costed.rounded_charges.push(Rounded {
+          line: bill_at + 2,
+          item: rows[at].item,
+          numerator,
+          denominator: sizes.sum(),
+          cents,
+        })
+      }
     }
   }
 
@@ -114,6 +133,19 @@ pub fn costing(rows: [Row], through: Int, is_average: Bool) -> Costing? {
       sold,
       stock: after.cents - before.cents,
     })
+
+    for (numerator, denominator) in replace(edit shelf.fractions, []) {
+      if numerator % denominator != 0 {
+        cents = nearest(numerator, denominator)
+        costed.rounded_costs.push(Rounded {
+          line: at + 2,
+          item: row.item,
+          numerator,
+          denominator,
+          cents,
+        })
+      }
+    }
   }
 
   costed
@@ -138,6 +170,7 @@ fn Shelf.apply(edit self, row: Row, charges: Int) -> (Int, Int)? {
     }
     :customer_return => {
       if units > @sold_units[ref] { return none }
+      @fractions.push((@sold_cents[ref] * units, @sold_units[ref]))
       cents = nearest(@sold_cents[ref] * units, @sold_units[ref])
       @batches.push(Batch { from: none, units, cents })
       @sold_units[ref] -= units
@@ -159,6 +192,7 @@ fn Shelf.take_out(edit self, units: Int, first: Ref?) -> Int? {
     for edit batch in @batches {
       count = min(wanted, batch.units)
       if count == 0 or not (any_will_do or batch.from == first) { continue }
+      @fractions.push((batch.cents * count, batch.units))
       cost = nearest(batch.cents * count, batch.units)
       batch.units -= count
       batch.cents -= cost

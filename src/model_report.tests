@@ -1,5 +1,7 @@
 // The rows that each table should have, going by the model.
-import ./model { Effect, Item, Row, costing, end_of_time, show_cents, show_month, show_thousandths }
+import ./model {
+  Effect, Item, Rounded, Row, costing, end_of_time, show_cents, show_month, show_thousandths,
+}
 
 const methods: [(Str, Bool)] = [("oldest first", false), ("moving average", true)]
 
@@ -104,4 +106,27 @@ pub fn correction_rows(rows: [Row]) -> List<List<Text>> {
   }
 
   lines
+}
+
+pub fn rounding_rows(rows: [Row]) -> List<List<Text>> {
+  fifo = costing(rows, end_of_time, false) else panic("the ledger is valid")
+  average = costing(rows, end_of_time, true) else panic("the ledger is valid")
+  fifo.rounded_charges.map(share => rounding_line("both", share))
+    + fifo.rounded_costs.map(share => rounding_line("oldest first", share))
+    + average.rounded_costs.map(share => rounding_line("moving average", share))
+}
+
+// The unrounded amount has up to six places, and then dots if there's more.
+fn rounding_line(method: Str, share: Rounded) -> List<Text> {
+  scaled = share.numerator.abs() * 10_000
+  millionths = scaled / share.denominator
+  sign = if share.numerator < 0 { "-" } else { "" }
+  digits = "{sign}{millionths / 1_000_000}.{(millionths % 1_000_000).zero_pad(6)}"
+  unrounded = if scaled % share.denominator == 0 {
+    digits.without_trailing_zeros()
+  } else {
+    "{digits}..."
+  }
+
+  line([method, share.item.name, "{share.line}", unrounded], [share.cents])
 }

@@ -11,4 +11,8 @@ test "the printed tables agree with a plain model" (steps: Steps) {
   expect printed(valued, :totals) == model_report.totals_rows(rows)
   expect printed(valued, :months) == model_report.month_rows(rows)
   expect printed(valued, :corrections) == model_report.correction_rows(rows)
+
+  roundings = model_report.rounding_rows(rows)
+  expect printed(valued, :roundings) == roundings
+  expect valued.summary().contains("\nRounded amounts: {roundings.size} (")
 }

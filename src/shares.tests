@@ -17,6 +17,18 @@ test "Python agrees with Stet's own decimals" (cents: Size, part: Size, rest: Si
   expect prorate(amount, part + 1, whole).amount == amount.mul_div(part + 1, whole, :half_up)
 }
 
+test "a share is marked as rounded just when it isn't whole cents" (
+  cents: Size,
+  part: Size,
+  rest: Size,
+) {
+  whole = part + 1 + rest
+  is_exact = i128(cents) * (part + 1) % whole == 0
+  expect (prorate(Money.units(cents), part + 1, whole).unrounded is none) == is_exact
+  expect spread(-Money.units(cents), [part + 1, rest])
+    .all(share => (share.unrounded is none) == is_exact)
+}
+
 test "spare cents go to the largest remainders, and then to the earliest lines" {
   third = "33.333333..."
   expect spread(100, [1, 0, 1, 1])
