@@ -1,8 +1,9 @@
 // What has to be true of every report. Each test reads the printed tables of generated ledgers.
 import ./drawn { Steps, draw, printed, report_of }
 import ./ledger { Mistake }
-import ./model { is_valid, show_month }
+import ./model { Month, Row, is_valid, show_month }
 import ./model_report
+import ./stock { Method }
 
 test "the printed tables agree with a plain model" (steps: Steps) {
   set_time_limit(120s)
@@ -39,5 +40,54 @@ test "whatever rows are added at the bottom, a closed month stays as it was" (st
     close = rows.first_items(size + 1).last_where(row => row.kind is :close) else continue
     last = show_month(close.month.number)
     expect booked_through(valued, last) == booked_through(final, last)
+  }
+}
+
+fn money(cell: Str) -> Money { Money.read(cell) else panic("{cell} isn't an amount") }
+
+fn column_sum(rows: [List<Text>], column: Int) -> Money { rows.sum(cells => money(cells[column])) }
+
+// A month's purchases, charges and cost of goods sold, with every correction to it.
+fn corrected(valued: Report, method: Str, month: Str) -> List<Money> {
+  own = printed(valued, :months).filter(cells => cells[0] == method and cells[1] == month)
+  later = printed(valued, :corrections).filter(cells => cells[0] == method and cells[2] == month)
+  [
+    column_sum(own, 4) + column_sum(later, 4),
+    column_sum(own, 5) + column_sum(later, 5),
+    column_sum(own, 7) + column_sum(later, 6),
+  ]
+}
+
+// Moving a row changes the lines of the others, and the order of the list.
+fn roundings_without_lines(valued: Report) -> List<List<Text>> {
+  printed(valued, :roundings).map(cells => cells[..2] + cells[3..]).sorted()
+}
+
+test "a bill that misses a close costs the goods as if it had come on time" (
+  steps: Steps,
+  extra: Row,
+  by_weight: Bool,
+  is_credit: Bool,
+  closed: Month,
+) {
+  set_time_limit(120s)
+  var rows = draw(steps, _ => {})
+  close = Row { ..extra, month: closed, kind: :close }
+  if is_valid(rows + [close], false) { rows.push(close) }
+  bill = Row { ..extra, kind: :charge(by_weight, is_credit) }
+  if not (is_valid([bill] + rows, false) and is_valid(rows + [bill], false)) { return }
+
+  late = report_of(rows + [bill])
+  on_time = report_of([bill] + rows)
+  never_closed = report_of(([bill] + rows).filter(row => row.kind is not :close))
+  for other in [on_time, never_closed] {
+    expect printed(late, :stock) == printed(other, :stock)
+    expect printed(late, :totals) == printed(other, :totals)
+    expect roundings_without_lines(late) == roundings_without_lines(other)
+    for method in Method.all {
+      for month in Month.all.map(month => show_month(month.number)) {
+        expect corrected(late, method.title, month) == corrected(other, method.title, month)
+      }
+    }
   }
 }
