@@ -1,4 +1,5 @@
 // What has to be true of every report. Each test reads the printed tables of generated ledgers.
+import csv
 import ./drawn { Steps, draw, printed, report_of }
 import ./ledger { Mistake }
 import ./model { Month, Row, is_valid, show_month }
@@ -88,6 +89,59 @@ test "a bill that misses a close costs the goods as if it had come on time" (
       for month in Month.all.map(month => show_month(month.number)) {
         expect corrected(late, method.title, month) == corrected(other, method.title, month)
       }
+    }
+  }
+}
+
+test "the printed tables add up, and agree with each other" (steps: Steps) {
+  set_time_limit(120s)
+  valued = report_of(draw(steps, _ => {}))
+  stock = printed(valued, :stock)
+  for cells in stock {
+    expect money(cells[2]) >= 0 and money(cells[3]) >= 0
+    if cells[1] == "0" { expect cells[2] == "0.00" and cells[3] == "0.00" }
+  }
+
+  for at, totals in printed(valued, :totals) {
+    months = printed(valued, :months).filter(cells => cells[0] == totals[0])
+    corrections = printed(valued, :corrections).filter(cells => cells[0] == totals[0])
+    expect corrections.all(correction => months.any(cells => cells[1] == correction[1]))
+    for cells in corrections {
+      expect money(cells[4]) + money(cells[5]) == money(cells[6]) + money(cells[7])
+    }
+
+    var balance = Money(0)
+    for cells in months {
+      [opening, purchases, charges, late_costs, sold, late_sold, closing] =
+        cells[3..].map(money) else panic("a month has seven figures")
+      expect opening == balance
+      expect opening + purchases + charges + late_costs - sold - late_sold == closing
+      booked_here = corrections.filter(correction => correction[1] == cells[1])
+      expect late_costs == column_sum(booked_here, 4) + column_sum(booked_here, 5)
+      expect late_sold == column_sum(booked_here, 6)
+      balance = closing
+    }
+
+    expect totals[1..].map(money) == [
+      column_sum(months, 4) + column_sum(corrections, 4),
+      column_sum(months, 5) + column_sum(corrections, 5),
+      column_sum(months, 7) + column_sum(months, 8),
+      balance,
+    ]
+    expect column_sum(stock, 2 + at) == balance
+  }
+}
+
+test "the text has the same headings and cells as the CSV" (steps: Steps) {
+  valued = report_of(draw(steps, _ => {}))
+  for section in Section.all {
+    text = valued.table(section).as_text()
+    expect valued.summary().contains(text) == (section is not :roundings)
+    if printed(valued, section).is_empty() {
+      expect text.ends_with(": none\n")
+    } else {
+      expect text.lines()[1..].map(line => line.words().list().join(" "))
+        == csv.rows(valued.table(section).as_csv(), ',').map(cells => cells.join(" "))
     }
   }
 }

@@ -40,12 +40,34 @@ def write_ledger(file):
     return spent
 
 
+def table(ledger, name):
+    command = [os.environ["PROGRAM"], ledger, "--table", name, "--csv"]
+    return list(csv.DictReader(subprocess.check_output(command, text=True).splitlines()))
+
+
 with open("ledger.csv", "w") as ledger:
     spent = write_ledger(ledger)
 
-command = [os.environ["PROGRAM"], "ledger.csv", "--table", "totals", "--csv"]
-totals = list(csv.DictReader(subprocess.check_output(command, text=True).splitlines()))
+totals = table("ledger.csv", "totals")
 assert len(totals) == 2, totals
 for row in totals:
     assert Decimal(row["Purchases"]) + Decimal(row["Charges"]) == spent, row
     assert Decimal(row["Cost of goods sold"]) == spent and row["Closing stock"] == "0.00", row
+
+# Each month's row adds up, and all of the month before's freight is a late cost in it.
+months = table("ledger.csv", "months")
+assert len(months) == 2 * (MONTHS + 1), len(months)
+closing = Decimal(0)
+for row in months:
+    came_in = sum(Decimal(row[name]) for name in ["Purchases", "Charges", "Late costs"])
+    assert Decimal(row["Opening"]) == closing, row
+    closing += came_in - Decimal(row["COGS"]) - Decimal(row["COGS correction"])
+    assert Decimal(row["Closing"]) == closing, row
+    has_bills = "2024-01" < row["Month"] < "2027-01"
+    assert Decimal(row["Late costs"]) == (FREIGHT * SHIPMENTS_A_MONTH if has_bills else 0), row
+
+# The first year is still as it was printed on the day that it closed.
+with open("ledger.csv") as ledger, open("first_year.csv", "w") as first_year:
+    first_year.write("".join(ledger.read().partition("2024-12-31,close,,,,,,\n")[:2]))
+
+assert table("first_year.csv", "months") == [row for row in months if row["Month"] < "2025"]
