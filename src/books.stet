@@ -33,12 +33,15 @@ pub fn Books.of(book: Ledger, method: Method) -> Books {
         + result.latest.items.values().sum(item => item.stock.value())
   }
 
+  // Each close is replayed from the rows above it, and from nothing else.
+  claim before replay_at(close, known, _) { known == book.above(close.line) }
+
   // This comes first so that a mistake is described as it stands in the whole ledger.
-  allocation = allocate(book)
+  allocation = allocate(book.movements, book.charges)
   current = Replay.of(book.movements, allocation.charges, method)
   var books = Books { method, latest: Replay.empty(), charge_roundings: allocation.roundings }
   for close in book.closes {
-    books.post(replay_at(close, book, method))
+    books.post(replay_at(close, book.above(close.line), method))
     books.first_open = close.first_open
   }
 
@@ -54,16 +57,18 @@ proof fn journal_balances(journal: [Entry]) {
   if journal.size > 0 { journal_balances(journal[..journal.size - 1]) }
 }
 
-// Replays the months that are being closed, from the rows above the close.
-fn replay_at(close: Close, book: Ledger, method: Method) -> Replay {
-  movements = book.movements.filter(movement => movement.line < close.line)
-  count = movements.partition_point(movement => month_of(movement.date) < close.first_open)
-  shipments = purchases_by_shipment(movements[..count])
+// Replays the months that are being closed. It's given only the rows above the close.
+fn replay_at(close: Close, known: Ledger, method: Method) -> Replay {
+  count = known.movements.partition_point(movement => month_of(movement.date) < close.first_open)
+  shipments = purchases_by_shipment(known.movements[..count])
 
   // A bill waits for its goods, if none of them had arrived in these months.
-  bills = book.charges.filter(charge => charge.line < close.line and shipments.has(charge.shipment))
-  known = Ledger { movements, charges: bills }
-  Replay.of(known.movements[..count], allocate(known).charges[..count], method) catch Mistake(e) {
+  bills = known.charges.filter(charge => shipments.has(charge.shipment))
+  Replay.of(
+    known.movements[..count],
+    allocate(known.movements, bills).charges[..count],
+    method,
+  ) catch Mistake(e) {
     fail Mistake {
       ..e,
       message: "{e.message}, going by the rows above the close on line {close.line}",

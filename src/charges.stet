@@ -1,6 +1,6 @@
 // Spreads each charge over the purchases in its shipment.
 import ./decimals { Money }
-import ./ledger { Charge, Ledger, Mistake, Movement }
+import ./ledger { Charge, Mistake, Movement }
 import ./shares { Rounding }
 
 pub data Allocation {
@@ -8,18 +8,16 @@ pub data Allocation {
   roundings: List<Rounding>,
 }
 
-pub fn allocate(book: Ledger) -> Allocation {
-  claim if succeeds { result.charges.size == book.movements.size }
-  claim if succeeds {
-    result.charges.sum() == book.charges.sum(charge => charge.amount)
-  }
+pub fn allocate(movements: [Movement], bills: [Charge]) -> Allocation {
+  claim if succeeds { result.charges.size == movements.size }
+  claim if succeeds { result.charges.sum() == bills.sum(charge => charge.amount) }
 
-  shipments = purchases_by_shipment(book.movements)
-  var charges = List.filled(book.movements.size, Money(0)), roundings = List<Rounding>()
-  for charge in book.charges {
+  shipments = purchases_by_shipment(movements)
+  var charges = List.filled(movements.size, Money(0)), roundings = List<Rounding>()
+  for charge in bills {
     purchases = shipments.get(charge.shipment)
       else fail Mistake { line: charge.line, message: "no purchase has the ref {charge.shipment}" }
-    add_charge(edit charges, edit roundings, charge, purchases, book.movements)
+    add_charge(edit charges, edit roundings, charge, purchases, movements)
   }
 
   Allocation { charges, roundings }

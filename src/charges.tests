@@ -1,13 +1,14 @@
 import ./samples { ledger_of }
 
 fn with_shipments(rows: Str) -> Allocation {
-  allocate(ledger_of([
+  book = ledger_of([
     "2026-01-05,purchase,S1,tea,10,300,10,",
     "2026-01-05,purchase,S1,rice,10,100,20,",
     "2026-01-06,sale,S1,tea,1,,,",
     "2026-01-07,purchase,S2,tea,10,0,,",
     rows,
-  ]))
+  ])
+  allocate(book.movements, book.charges)
 }
 
 test "a charge falls only on its shipment's purchases, by weight or by value" {

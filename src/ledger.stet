@@ -39,10 +39,77 @@ pub data Charge { line: Int, shipment: Text, amount: Money, basis: Basis }
 // Closes every month before `first_open`.
 pub data Close { line: Int, first_open: YearMonth }
 
-pub data Ledger {
-  movements: List<Movement> = [],  // by date, and by line within a day
-  charges: List<Charge> = [],
-  closes: List<Close> = [],
+pub type Ledger {
+  pub readonly movements: List<Movement>,
+  pub readonly charges: List<Charge>,
+  pub readonly closes: List<Close>,
+}
+  claim @movements.sorted((a, b) => comes_first(a, b))
+  claim are_in_order(@closes)
+
+// Movements are costed by date, and by line within a day.
+pub spec fn comes_first(a: Movement, b: Movement) -> Bool { (a.date, a.line) < (b.date, b.line) }
+
+// No close opens a month again.
+pub spec fn are_in_order(closes: [Close]) -> Bool {
+  every later in 0..closes.size {
+    every earlier in 0..later { closes[earlier].first_open < closes[later].first_open }
+  }
+}
+
+pub fn Ledger.new(
+  take movements: List<Movement>,
+  take charges: List<Charge>,
+  take closes: List<Close>,
+) -> Ledger {
+  proved require are_in_order(closes)
+  claim is_permutation(result.movements, old movements)
+  claim result.charges == old charges and result.closes == old closes
+
+  movements.sort_by(movement => (movement.date, movement.line))
+  Ledger { movements, charges, closes }
+}
+
+// What was known when a line was entered.
+pub fn Ledger.above(self, line: Int) -> Ledger {
+  claim result.movements == @movements.filter(movement => movement.line < line)
+  claim result.charges == @charges.filter(charge => charge.line < line)
+
+  Ledger {
+    movements: @movements.filter(movement => movement.line < line),
+    charges: @charges.filter(charge => charge.line < line),
+    closes: [],
+  }
+}
+
+// Rows that are added at the bottom don't change what was known, whatever their dates.
+pub proof fn later_rows_were_not_known(
+  before: Ledger,
+  after: Ledger,
+  new_movements: [Movement],
+  new_charges: [Charge],
+  line: Int,
+) {
+  require is_permutation(after.movements, before.movements + new_movements)
+  require after.charges == before.charges + new_charges
+  require every movement in new_movements { movement.line >= line }
+  require every charge in new_charges { charge.line >= line }
+  require every a in before.movements {
+    every b in before.movements { a.line != b.line or a == b }
+  }
+
+  claim after.above(line) == before.above(line)
+
+  permutation_filter(after.movements, before.movements + new_movements, m => m.line < line)
+  filter_join(before.movements, new_movements, m => m.line < line)
+  filter_none(new_movements, m => m.line < line)
+  filter_join(before.charges, new_charges, c => c.line < line)
+  filter_none(new_charges, c => c.line < line)
+  permutation_sorted(
+    after.movements.filter(m => m.line < line),
+    before.movements.filter(m => m.line < line),
+    (a, b) => comes_first(a, b),
+  )
 }
 
 // A mistake in the ledger, in words for the person who keeps it.

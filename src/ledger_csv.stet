@@ -4,7 +4,7 @@ import time { Date }
 import unicode
 import ./decimals { Money }
 import ./ledger {
-  Basis, Charge, Close, Kind, Ledger, Mistake, Movement, Quantity, Weight, month_of,
+  Basis, Charge, Close, Kind, Ledger, Mistake, Movement, Quantity, Weight, are_in_order, month_of,
 }
 
 type Column = date | kind | ref | item | quantity | amount | weight | basis
@@ -19,6 +19,10 @@ type Parser {
   totals: Map<Column, Int> = Map(),
 }
 
+// The rows that have been read, in the file's order.
+type Rows { movements: List<Movement> = [], charges: List<Charge> = [], closes: List<Close> = [] }
+  claim are_in_order(@closes)
+
 pub fn parse(text: Str) -> Ledger {
   parse_rows(text) catch csv.ParseError(e) {
     fail Mistake { line: e.line, message: "{e.kind.message()}" }
@@ -26,7 +30,7 @@ pub fn parse(text: Str) -> Ledger {
 }
 
 fn parse_rows(text: Str) -> Ledger {
-  var parser = Parser { reader: csv.named_reader(text, ',') }, book = Ledger {}
+  var parser = Parser { reader: csv.named_reader(text, ',') }, book = Rows {}
   parser.reader.rename_columns(name => name.trim().lower_ascii())
   if not (parser.reader.names.has("date") and parser.reader.names.has("kind")) {
     fail Mistake { line: 1, message: "expected a header, with the columns date and kind" }
@@ -36,11 +40,10 @@ fn parse_rows(text: Str) -> Ledger {
     if not parser.reader.row.all(cell => cell.is_blank()) { parser.add_row(edit book) }
   }
 
-  book.movements.sort_by(movement => movement.date)
-  book
+  Ledger(take book.movements, take book.charges, take book.closes)
 }
 
-fn Parser.add_row(edit self, edit book: Ledger) {
+fn Parser.add_row(edit self, edit book: Rows) {
   @used.clear()
   date = Date.read(@required(:date)) else fail @mistake("date must be a day such as 2026-01-31")
   kind = @required(:kind)

@@ -5,7 +5,7 @@ import ./samples { ledger_of }
 
 fn replay_of(rows: [Str]) -> Replay {
   book = ledger_of(rows)
-  Replay.of(book.movements, allocate(book).charges, each(Method.all))
+  Replay.of(book.movements, allocate(book.movements, book.charges).charges, each(Method.all))
 }
 
 test "a late bill reaches the units that were sold, and those that came back" {
