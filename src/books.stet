@@ -2,9 +2,10 @@
 // once more with the whole ledger. Only what differs from the replay before is booked.
 import time { YearMonth }
 import ./charges { allocate, purchases_by_shipment }
-import ./flows { Flow }
+import ./decimals { Money }
+import ./flows { Figure, Flow }
 import ./ledger { Close, Ledger, Mistake, month_of }
-import ./replay { ItemMonth, Replay }
+import ./replay { ItemMonth, Replay, figure_in }
 import ./shares { Rounding }
 import ./stock { Method }
 
@@ -12,6 +13,32 @@ import ./stock { Method }
 pub data Entry { booked_in: YearMonth, month: YearMonth, item: Text, flow: Flow }
 
 pub fn Entry.is_correction(self) -> Bool { @booked_in != @month }
+
+spec fn Entry.key(self) -> ItemMonth { ItemMonth { month: @month, item: @item } }
+
+// What some entries come to for one item and month, wherever they were booked.
+spec fn total_for(entries: [Entry], key: ItemMonth, figure: Figure) -> Money {
+  entries.sum(entry => if entry.key() == key { entry.flow.figure(figure) } else { 0 })
+}
+
+// Whether the entries come to just these flows, for every item and month.
+spec fn come_to(entries: [Entry], flows: Map<ItemMonth, Flow>) -> Bool {
+  every key: ItemMonth {
+    every figure: Figure {
+      total_for(entries, key, figure) == figure_in(flows, key, figure)
+    }
+  }
+}
+
+spec fn booked_before(journal: [Entry], month: YearMonth) -> [Entry] {
+  journal.filter(entry => entry.booked_in < month)
+}
+
+spec fn is_booked_properly(entry: Entry, closes: [Close]) -> Bool {
+  entry.booked_in == entry.month
+    or (entry.month < entry.booked_in
+      and any close in closes { close.first_open == entry.booked_in })
+}
 
 pub type Books {
   pub readonly method: Method,
@@ -21,6 +48,7 @@ pub type Books {
   pub readonly first_open: YearMonth? = none,  // none until a month is closed
 }
   // With its corrections, the journal comes to just what the latest replay does.
+  claim come_to(@journal, @latest.flows)
   claim @journal.sum(entry => entry.flow.purchases) == @latest.flows.values().sum(f => f.purchases)
   claim @journal.sum(entry => entry.flow.charges) == @latest.flows.values().sum(f => f.charges)
   claim @journal.sum(entry => entry.flow.stock) == @latest.flows.values().sum(f => f.stock)
@@ -34,13 +62,49 @@ pub fn Books.of(book: Ledger, method: Method) -> Books {
   }
 
   // Each close is replayed from the rows above it, and from nothing else.
-  claim before replay_at(close, known, _) { known == book.above(close.line) }
+  claim before replay_at(close, known, used) { known == book.above(close.line) and used == method }
+  claim if succeeds {
+    every close in book.closes { replay_at(close: close) returned _ }
+  }
+
+  // What's booked in the months that it closed is that replay, whatever came after it.
+  claim if succeeds {
+    every replay_at(close, _, _) returned then {
+      come_to(booked_before(result.journal, close.first_open), then.flows)
+    }
+  }
+
+  // A correction is booked in a month that a close left as the first open one.
+  claim if succeeds {
+    every entry in result.journal { is_booked_properly(entry, book.closes) }
+  }
+
+  claim if succeeds { result.first_open == book.closes.last()?.first_open }
 
   // This comes first so that a mistake is described as it stands in the whole ledger.
   allocation = allocate(book.movements, book.charges)
   current = Replay.of(book.movements, allocation.charges, method)
   var books = Books { method, latest: Replay.empty(), charge_roundings: allocation.roundings }
-  for close in book.closes {
+  for at, close in book.closes {
+    invariant books.first_open == book.closes[..at].last()?.first_open
+    invariant every done in book.closes[..at] { replay_at(close: done) returned _ }
+    invariant every entry in books.journal { is_booked_properly(entry, book.closes) }
+    invariant every entry in books.journal {
+      books.first_open is some(open) and entry.booked_in < open
+    }
+
+    invariant every key, _ in books.latest.flows {
+      books.first_open is some(open) and key.month < open
+    }
+
+    invariant every replay_at(earlier, _, _) returned _ {
+      books.first_open is some(open) and earlier.first_open <= open
+    }
+
+    invariant every replay_at(earlier, _, _) returned then {
+      come_to(booked_before(books.journal, earlier.first_open), then.flows)
+    }
+
     books.post(replay_at(close, book.above(close.line), method))
     books.first_open = close.first_open
   }
@@ -59,6 +123,16 @@ proof fn journal_balances(journal: [Entry]) {
 
 // Replays the months that are being closed. It's given only the rows above the close.
 fn replay_at(close: Close, known: Ledger, method: Method) -> Replay {
+  claim before Replay.of(movements, _, used) {
+    used == method
+      and movements
+        == known.movements.filter(movement => month_of(movement.date) < close.first_open)
+  }
+
+  claim if succeeds {
+    every key, _ in result.flows { key.month < close.first_open }
+  }
+
   count = known.movements.partition_point(movement => month_of(movement.date) < close.first_open)
   shipments = purchases_by_shipment(known.movements[..count])
 
@@ -90,6 +164,16 @@ fn Books.post(edit self, take replay: Replay) {
     }
   }
 
+  claim every month: YearMonth {
+    if @first_open is some(open) and month <= open {
+      booked_before(@journal, month) == booked_before(old @journal, month)
+    }
+  }
+
+  claim every entry in @journal[old @journal.size..] {
+    (old @latest.flows).has(entry.key()) or @latest.flows.has(entry.key())
+  }
+
   @journal.append(entries_for(differences(@latest.flows, replay.flows), @first_open))
   @latest = replay
 }
@@ -102,8 +186,33 @@ fn differences(before: Map<ItemMonth, Flow>, after: Map<ItemMonth, Flow>) -> Map
   claim result.values().sum(f => f.stock)
     == after.values().sum(f => f.stock) - before.values().sum(f => f.stock)
 
+  claim every key: ItemMonth {
+    every figure: Figure {
+      figure_in(result, key, figure)
+        == figure_in(after, key, figure) - figure_in(before, key, figure)
+    }
+  }
+
+  claim every key, _ in result { before.has(key) or after.has(key) }
+
   var changes = after
-  for key, flow in before { changes.get_or_insert(key, Flow()).add(flow.reversed()) }
+  for key, flow in before {
+    invariant changes.values().sum(f => f.purchases) + before.values().sum(f => f.purchases)
+      == after.values().sum(f => f.purchases) + _rest.entry_list().sum(e => e.value.purchases)
+    invariant changes.values().sum(f => f.charges) + before.values().sum(f => f.charges)
+      == after.values().sum(f => f.charges) + _rest.entry_list().sum(e => e.value.charges)
+    invariant changes.values().sum(f => f.stock) + before.values().sum(f => f.stock)
+      == after.values().sum(f => f.stock) + _rest.entry_list().sum(e => e.value.stock)
+    invariant every other: ItemMonth {
+      every figure: Figure {
+        done = if _rest.has(other) { 0 } else { figure_in(before, other, figure) }
+        figure_in(changes, other, figure) == figure_in(after, other, figure) - done
+      }
+    }
+
+    changes.get_or_insert(key, Flow()).add(flow.reversed())
+  }
+
   changes
 }
 
@@ -111,9 +220,18 @@ fn entries_for(changes: Map<ItemMonth, Flow>, first_open: YearMonth?) -> List<En
   claim result.sum(entry => entry.flow.purchases) == changes.values().sum(f => f.purchases)
   claim result.sum(entry => entry.flow.charges) == changes.values().sum(f => f.charges)
   claim result.sum(entry => entry.flow.stock) == changes.values().sum(f => f.stock)
+  claim come_to(result, changes)
+  claim every entry in result { changes.has(entry.key()) }
 
   var entries = List<Entry>()
   for key, flow in changes {
+    invariant every other: ItemMonth {
+      every figure: Figure {
+        total_for(entries, other, figure)
+          == if _rest.has(other) { 0 } else { figure_in(changes, other, figure) }
+      }
+    }
+
     booked_in = if first_open is some(open) and key.month < open { open } else { key.month }
     entry = Entry { booked_in, month: key.month, item: key.item, flow }
     if flow != Flow() or not entry.is_correction() { entries.push(entry) }

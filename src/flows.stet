@@ -9,6 +9,18 @@ pub type Flow {
 }
   claim @purchases + @charges == @sold + @stock
 
+// Lets a claim say the same of each of a flow's figures.
+pub type Figure = purchases | charges | sold | stock
+
+pub spec fn Flow.figure(self, figure: Figure) -> Money {
+  match figure {
+    :purchases => @purchases
+    :charges => @charges
+    :sold => @sold
+    :stock => @stock
+  }
+}
+
 pub fn Flow.new(
   purchases: Money = 0,
   charges: Money = 0,

@@ -2,7 +2,7 @@
 // what carries a late bill through to the units that were already sold.
 import time { YearMonth }
 import ./decimals { Money, Share }
-import ./flows { Flow }
+import ./flows { Figure, Flow }
 import ./items { Item }
 import ./ledger { Movement, month_of }
 import ./shares { Rounding }
@@ -17,6 +17,10 @@ pub type Replay {
 }
   claim @flows.values().sum(flow => flow.stock) == @items.values().sum(item => item.stock.value())
 
+pub spec fn figure_in(flows: Map<ItemMonth, Flow>, key: ItemMonth, figure: Figure) -> Money {
+  if flows.get(key) is some(flow) { flow.figure(figure) } else { 0 }
+}
+
 pub fn Replay.empty() -> Replay { Replay {} }
 
 // `charges` has what each movement bears.
@@ -30,11 +34,20 @@ pub fn Replay.of(movements: [Movement], charges: [Money], method: Method) -> Rep
     result.flows.values().sum(flow => flow.charges) == charges.sum()
   }
 
+  claim if succeeds {
+    every key, _ in result.flows {
+      any movement in movements { month_of(movement.date) == key.month }
+    }
+  }
+
   var items = Map<Text, Item>(), flows = Map<ItemMonth, Flow>(), roundings = List<Rounding>()
   for at, movement in movements {
     invariant flows.values().sum(f => f.purchases) == movements[..at].sum(done => done.paid())
     invariant flows.values().sum(f => f.charges) == charges[..at].sum()
     invariant flows.values().sum(f => f.stock) == items.values().sum(each => each.stock.value())
+    invariant every key, _ in flows {
+      any done in movements { month_of(done.date) == key.month }
+    }
 
     var worked_out = List<Share>()
     edit item = items.get_or_insert(movement.item, Item(method))
