@@ -61,6 +61,22 @@ pub fn Books.of(book: Ledger, method: Method) -> Books {
         + result.latest.items.values().sum(item => item.stock.value())
   }
 
+  // In the end, all the bills are spread over all the goods, which are costed from the start. That
+  // takes no notice of the closes, so it's the same whichever side of one a bill came.
+  claim if succeeds {
+    any allocate(movements, bills) returned spread {
+      movements == book.movements
+        and bills == book.charges
+        and result.charge_roundings == spread.roundings
+        and any Replay.of(replayed, borne, used) returned replay {
+          replayed == movements
+            and borne == spread.charges
+            and used == method
+            and identical(result.latest, replay)
+        }
+    }
+  }
+
   // Each close is replayed from the rows above it, and from nothing else.
   claim before replay_at(close, known, used) { known == book.above(close.line) and used == method }
   claim if succeeds {
@@ -85,33 +101,74 @@ pub fn Books.of(book: Ledger, method: Method) -> Books {
   allocation = allocate(book.movements, book.charges)
   current = Replay.of(book.movements, allocation.charges, method)
   var books = Books { method, latest: Replay.empty(), charge_roundings: allocation.roundings }
-  for at, close in book.closes {
-    invariant books.first_open == book.closes[..at].last()?.first_open
-    invariant every done in book.closes[..at] { replay_at(close: done) returned _ }
-    invariant every entry in books.journal { is_booked_properly(entry, book.closes) }
-    invariant every entry in books.journal {
-      books.first_open is some(open) and entry.booked_in < open
-    }
-
-    invariant every key, _ in books.latest.flows {
-      books.first_open is some(open) and key.month < open
-    }
-
-    invariant every replay_at(earlier, _, _) returned _ {
-      books.first_open is some(open) and earlier.first_open <= open
-    }
-
-    invariant every replay_at(earlier, _, _) returned then {
-      come_to(booked_before(books.journal, earlier.first_open), then.flows)
-    }
-
-    books.post(replay_at(close, book.above(close.line), method))
-    books.first_open = close.first_open
-  }
-
+  books.post_closes(book)
   books.post(current)
   proof journal_balances(books.journal)
   books
+}
+
+fn Books.post_closes(edit self, book: Ledger) {
+  proved require @journal.is_empty() and @latest.flows.is_empty() and @first_open is none
+  claim @method == old @method and @charge_roundings == old @charge_roundings
+  claim if succeeds {
+    every close in book.closes { replay_at(close: close) returned _ }
+  }
+
+  claim if succeeds { @keeps_each_close() }
+  claim if succeeds {
+    every entry in @journal { is_booked_properly(entry, book.closes) }
+  }
+
+  claim if succeeds { @first_open == book.closes.last()?.first_open }
+
+  for at, close in book.closes {
+    invariant @first_open == book.closes[..at].last()?.first_open
+    invariant every done in book.closes[..at] { replay_at(close: done) returned _ }
+    invariant every entry in @journal { is_booked_properly(entry, book.closes) }
+    invariant @has_only_closed_months()
+    invariant @keeps_each_close()
+
+    @close(replay_at(close, book.above(close.line), @method), close.first_open)
+  }
+}
+
+// Whether the months of each close so far are still closed, and come to just its replay.
+spec fn Books.keeps_each_close(self) -> Bool {
+  every replay_at(close, _, _) returned then {
+    @is_closed_before(close.first_open)
+      and come_to(booked_before(@journal, close.first_open), then.flows)
+  }
+}
+
+spec fn Books.is_closed_before(self, month: YearMonth) -> Bool {
+  @first_open is some(open) and month <= open
+}
+
+spec fn Books.has_only_closed_months(self) -> Bool {
+  (every entry in @journal { @first_open is some(open) and entry.booked_in < open })
+    and every key, _ in @latest.flows { @first_open is some(open) and key.month < open }
+}
+
+fn Books.close(edit self, take replay: Replay, first_open: YearMonth) {
+  proved require @has_only_closed_months() and not @is_closed_before(first_open)
+  proved require every key, _ in replay.flows { key.month < first_open }
+  claim @first_open == first_open and @has_only_closed_months()
+  claim come_to(booked_before(@journal, first_open), (old replay).flows)
+  claim every month: YearMonth {
+    if (old self).is_closed_before(month) {
+      booked_before(@journal, month) == booked_before(old @journal, month)
+    }
+  }
+
+  claim @journal[..old @journal.size] == old @journal
+  claim every entry in @journal[old @journal.size..] {
+    if entry.booked_in != entry.month {
+      entry.booked_in == old @first_open and entry.month < entry.booked_in
+    }
+  }
+
+  @post(replay)
+  @first_open = first_open
 }
 
 proof fn journal_balances(journal: [Entry]) {

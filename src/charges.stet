@@ -8,13 +8,54 @@ pub data Allocation {
   roundings: List<Rounding>,
 }
 
+spec fn is_in(movement: Movement, shipment: Str) -> Bool {
+  movement.kind is :purchase(_, _) and movement.ref == shipment
+}
+
+// How much a movement counts toward a bill. Only its own shipment's purchases count at all.
+spec fn stake(movement: Movement, bill: Charge) -> Int {
+  :purchase(price, weight) = movement.kind else return 0
+  if movement.ref != bill.shipment { return 0 }
+  match bill.basis {
+    :value => price.units
+    :weight => weight?.units else 0
+  }
+}
+
+// A movement's exact share of a bill, rounded down to a cent, and rounded up.
+spec fn least_share(bill: Charge, movement: Movement, movements: [Movement]) -> Int {
+  whole = movements.sum(each => stake(each, bill))
+  if whole > 0 { (bill.amount.units * stake(movement, bill)).floor_div(whole) } else { 0 }
+}
+
+spec fn most_share(bill: Charge, movement: Movement, movements: [Movement]) -> Int {
+  whole = movements.sum(each => stake(each, bill))
+  if whole > 0 { (bill.amount.units * stake(movement, bill)).ceil_div(whole) } else { 0 }
+}
+
 pub fn allocate(movements: [Movement], bills: [Charge]) -> Allocation {
   claim if succeeds { result.charges.size == movements.size }
   claim if succeeds { result.charges.sum() == bills.sum(charge => charge.amount) }
 
+  // Each line bears its fair share of every bill, wherever in the ledger that bill stands.
+  claim if succeeds {
+    every at, movement in movements {
+      bills.sum(bill => least_share(bill, movement, movements))
+        <= result.charges[at].units
+        <= bills.sum(bill => most_share(bill, movement, movements))
+    }
+  }
+
   shipments = purchases_by_shipment(movements)
   var charges = List.filled(movements.size, Money(0)), roundings = List<Rounding>()
-  for charge in bills {
+  for done, charge in bills {
+    invariant charges.size == movements.size
+    invariant every at, movement in movements {
+      bills[..done].sum(bill => least_share(bill, movement, movements))
+        <= charges[at].units
+        <= bills[..done].sum(bill => most_share(bill, movement, movements))
+    }
+
     purchases = shipments.get(charge.shipment)
       else fail Mistake { line: charge.line, message: "no purchase has the ref {charge.shipment}" }
     add_charge(edit charges, edit roundings, charge, purchases, movements)
@@ -23,10 +64,22 @@ pub fn allocate(movements: [Movement], bills: [Charge]) -> Allocation {
   Allocation { charges, roundings }
 }
 
+spec fn positions_of(shipment: Str, movements: [Movement], end: Int) -> [Int] {
+  range_list(0, min(end, movements.size)).filter(at => is_in(movements[at], shipment))
+}
+
 // Returns the positions of each shipment's purchases.
 pub fn purchases_by_shipment(movements: [Movement]) -> Map<Text, List<Int>> {
+  claim every shipment, purchases in result {
+    purchases == positions_of(shipment, movements, movements.size)
+  }
+
   var shipments = Map<Text, List<Int>>()
   for at, movement in movements {
+    invariant every shipment: Text {
+      (shipments.get(shipment) else []) == positions_of(shipment, movements, at)
+    }
+
     if movement.kind is :purchase(_, _) { shipments.get_or_insert(movement.ref, []).push(at) }
   }
 
@@ -40,7 +93,17 @@ fn add_charge(
   purchases: [Int],
   movements: [Movement],
 ) {
+  proved require charges.size == movements.size
+  proved require purchases == positions_of(charge.shipment, movements, movements.size)
+  claim charges.size == movements.size
   claim if succeeds { charges.sum() == (old charges).sum() + charge.amount }
+  claim if succeeds {
+    every at, movement in movements {
+      least_share(charge, movement, movements)
+        <= charges[at].units - (old charges)[at].units
+        <= most_share(charge, movement, movements)
+    }
+  }
 
   weights = purchases.map(at => measure(movements[at], charge))
   if weights.sum() == 0 {
@@ -51,11 +114,48 @@ fn add_charge(
   }
 
   parts = shares.spread(charge.amount, weights)
+  prove every i, at in purchases { weights[i] == stake(movements[at], charge) }
+  proof stakes_add_up(charge, movements, movements.size)
+  prove weights.sum() == movements.sum(each => stake(each, charge))
+  prove every i, at in purchases {
+    least_share(charge, movements[at], movements)
+      <= parts[i].amount.units
+      <= most_share(charge, movements[at], movements)
+  }
+
+  prove every j in 0..purchases.size {
+    every i in 0..j { purchases[i] < purchases[j] }
+  }
+
+  prove every at, movement in movements {
+    purchases.has(at)
+      or (least_share(charge, movement, movements) == 0
+        and most_share(charge, movement, movements) == 0)
+  }
+
   for done, share in parts {
+    invariant charges.size == movements.size
+    invariant charges.sum() == (old charges).sum() + parts[..done].sum(part => part.amount)
+    invariant every i, place in purchases {
+      charges[place] == (old charges)[place] + if i < done { parts[i].amount } else { 0 }
+    }
+
+    invariant every place in 0..movements.size {
+      purchases.has(place) or charges[place] == (old charges)[place]
+    }
+
     at = purchases[done]
     charges[at] += share.amount
     shares.note_rounding(edit roundings, share, charge.line, movements[at].item)
   }
+}
+
+proof fn stakes_add_up(bill: Charge, movements: [Movement], end: Int) {
+  require 0 <= end <= movements.size
+  claim positions_of(bill.shipment, movements, end).sum(at => stake(movements[at], bill))
+    == movements[..end].sum(each => stake(each, bill))
+
+  if end > 0 { stakes_add_up(bill, movements, end - 1) }
 }
 
 // A purchase's weight or value, whichever the charge is spread by.
