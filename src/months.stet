@@ -1,8 +1,8 @@
 // Adds up the journal by the month in which each entry was booked.
 import time { YearMonth }
-import ./books { Books }
+import ./books { Books, Entry }
 import ./decimals { Money }
-import ./flows { Flow }
+import ./flows { Figure, Flow }
 
 pub data Statement {
   month: YearMonth,
@@ -14,22 +14,134 @@ pub data Statement {
 
 pub fn Statement.closing(self) -> Money { @opening + @own.stock + @corrections.stock }
 
+// What was booked in a month, for that month itself or else for earlier ones.
+pub spec fn booked_in(
+  journal: [Entry],
+  month: YearMonth,
+  for_itself: Bool,
+  figure: Figure,
+) -> Money {
+  journal.sum(entry => if entry.booked_in == month and (entry.month == month) == for_itself {
+    entry.flow.figure(figure)
+  } else {
+    0
+  })
+}
+
+pub spec fn stock_before(journal: [Entry], month: YearMonth) -> Money {
+  journal.sum(entry => if entry.booked_in < month { entry.flow.stock } else { 0 })
+}
+
+// Whether a statement says just what the books do of its month.
+pub spec fn Statement.is_true_to(self, kept: Books) -> Bool {
+  @is_closed == (kept.first_open is some(open) and @month < open)
+    and @opening == stock_before(kept.journal, @month)
+    and every figure: Figure {
+      @own.figure(figure) == booked_in(kept.journal, @month, true, figure)
+        and @corrections.figure(figure) == booked_in(kept.journal, @month, false, figure)
+    }
+}
+
 // Returns a statement for each month in which something was booked, in order.
 pub fn statements(kept: Books) -> List<Statement> {
-  var all = List<Statement>()
-  for entries in kept.journal
-      .sorted_by(entry => entry.booked_in)
-      .chunks_by(entry => entry.booked_in) {
-    var own = Flow(), corrections = Flow()
-    for entry in entries {
-      if entry.is_correction() { corrections.add(entry.flow) } else { own.add(entry.flow) }
+  claim every statement in result { statement.is_true_to(kept) }
+  claim every entry in kept.journal {
+    any statement in result { statement.month == entry.booked_in }
+  }
+
+  // Each month opens where the one before it closed, and the last closes with all the stock.
+  claim every at in 1..result.size {
+    result[at - 1].month < result[at].month and result[at].opening == result[at - 1].closing()
+  }
+
+  claim (result.last()?.closing() else 0) == kept.journal.sum(entry => entry.flow.stock)
+
+  by_month = subtotals(kept.journal)
+  months = by_month.keys().sorted()
+  prove every j in 0..months.size {
+    every i in 0..j { months[i] < months[j] }
+  }
+
+  prove every entry in kept.journal { months.has(entry.booked_in) }
+  var all = List<Statement>(), opening = Money(0)
+  proof running_stock(kept.journal, months, 0)
+  for at, month in months {
+    invariant all.size == at
+      and every i, statement in all { statement.month == months[i] and statement.is_true_to(kept) }
+    invariant opening == (all.last()?.closing() else 0)
+    invariant every i in 1..all.size { all[i].opening == all[i - 1].closing() }
+    invariant opening == stock_up_to(kept.journal, months, at)
+
+    proof running_stock(kept.journal, months, at)
+    booked = by_month[month]
+    is_closed = kept.first_open is some(open) and month < open
+    statement = Statement {
+      month,
+      is_closed,
+      opening,
+      own: booked.own,
+      corrections: booked.corrections,
     }
 
-    month = entries[0].booked_in
-    is_closed = kept.first_open is some(open) and month < open
-    opening = all.last()?.closing() else 0
-    all.push(Statement { month, is_closed, opening, own, corrections })
+    opening = statement.closing()
+    all.push(statement)
   }
 
   all
+}
+
+data Subtotals { own: Flow = Flow(), corrections: Flow = Flow() }
+
+spec fn is_subtotaled(by_month: Map<YearMonth, Subtotals>, journal: [Entry]) -> Bool {
+  (every entry in journal { by_month.has(entry.booked_in) }) and every month: YearMonth {
+    every figure: Figure {
+      booked_in(journal, month, true, figure) == (by_month.get(month)?.own.figure(figure) else 0)
+        and booked_in(journal, month, false, figure)
+          == (by_month.get(month)?.corrections.figure(figure) else 0)
+    }
+  }
+}
+
+fn subtotals(journal: [Entry]) -> Map<YearMonth, Subtotals> {
+  claim is_subtotaled(result, journal)
+
+  var by_month = Map<YearMonth, Subtotals>()
+  for at, entry in journal {
+    invariant is_subtotaled(by_month, journal[..at])
+
+    edit booked = by_month.get_or_insert(entry.booked_in, Subtotals {})
+    if entry.is_correction() {
+      booked.corrections.add(entry.flow)
+    } else {
+      booked.own.add(entry.flow)
+    }
+  }
+
+  by_month
+}
+
+// The stock before months[at], or at the very end if there's no such month.
+spec fn stock_up_to(journal: [Entry], months: [YearMonth], at: Int) -> Money {
+  if months.get(at) is some(month) {
+    stock_before(journal, month)
+  } else {
+    journal.sum(entry => entry.flow.stock)
+  }
+}
+
+proof fn running_stock(journal: [Entry], months: [YearMonth], at: Int) {
+  require every j in 0..months.size {
+    every i in 0..j { months[i] < months[j] }
+  }
+
+  require every entry in journal { months.has(entry.booked_in) }
+  claim stock_up_to(journal, months, 0) == 0
+  claim if months.get(at) is some(month) {
+    stock_up_to(journal, months, at + 1)
+      == stock_up_to(journal, months, at)
+        + booked_in(journal, month, true, :stock)
+        + booked_in(journal, month, false, :stock)
+  }
+
+  if journal.size > 0 { running_stock(journal[..journal.size - 1], months, at) }
 }
