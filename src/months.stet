@@ -90,6 +90,22 @@ pub fn statements(kept: Books) -> List<Statement> {
   all
 }
 
+// Returns the entries that correct a closed month, in the order that they're listed.
+pub fn corrections(kept: Books) -> List<Entry> {
+  claim is_permutation(result, kept.journal.filter(entry => entry.booked_in != entry.month))
+
+  // Those that are booked in a month come to just the corrections in its statement.
+  claim every month: YearMonth {
+    every figure: Figure {
+      booked_in(result, month, false, figure) == booked_in(kept.journal, month, false, figure)
+    }
+  }
+
+  var entries = kept.journal.filter(entry => entry.is_correction())
+  entries.sort_by(entry => (entry.booked_in, entry.month, entry.item[..]))
+  entries
+}
+
 data Subtotals { own: Flow = Flow(), corrections: Flow = Flow() }
 
 spec fn is_subtotaled(by_month: Map<YearMonth, Subtotals>, journal: [Entry]) -> Bool {

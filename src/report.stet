@@ -4,7 +4,7 @@ import ./books { Books, Entry }
 import ./decimals { Decimals, Money }
 import ./flows { Flow }
 import ./ledger { Ledger, show_quantity }
-import ./months { statements }
+import ./months { Statement, corrections, statements }
 import ./shares { Rounding }
 import ./tables { Table }
 
@@ -30,6 +30,10 @@ pub fn Report.summary(self) -> Text {
 }
 
 pub fn Report.table(self, section: Section) -> Table {
+  claim if section is :months {
+    every cells in result.rows { month_adds_up(cells) }
+  }
+
   match section {
     :stock => Table {
       title: "Closing stock",
@@ -75,38 +79,54 @@ fn Report.stock_row(self, item: Str) -> List<Text> {
 }
 
 fn totals_row(kept: Books) -> List<Text> {
+  claim result.size == 5 and result[0] == kept.method.title
+  claim shows(result[1], kept.journal.sum(entry => entry.flow.purchases))
+  claim shows(result[2], kept.journal.sum(entry => entry.flow.charges))
+  claim shows(result[3], kept.journal.sum(entry => entry.flow.sold))
+  claim shows(result[4], kept.latest.items.values().sum(item => item.stock.value()))
+
   row([kept.method.title], figures_of(total(kept.journal)))
 }
 
 fn month_rows(kept: Books) -> List<List<Text>> {
-  statements(kept).map(statement => {
-    status = if statement.is_closed { "closed" } else { "open" }
-    own = statement.own
-    late = statement.corrections
-    row(
-      [kept.method.title, "{statement.month}", status],
-      [
-        statement.opening,
-        own.purchases,
-        own.charges,
-        late.purchases + late.charges,
-        own.sold,
-        late.sold,
-        statement.closing(),
-      ],
-    )
-  })
+  claim result.size == statements(kept).size
+  claim every at, statement in statements(kept) { shows_statement(result[at], statement) }
+  claim every cells in result { month_adds_up(cells) }
+
+  statements(kept).map(statement => month_row(kept.method.title, statement))
+}
+
+fn month_row(method: Str, statement: Statement) -> List<Text> {
+  claim shows_statement(result, statement) and month_adds_up(result)
+
+  status = if statement.is_closed { "closed" } else { "open" }
+  own = statement.own
+  late = statement.corrections
+  row(
+    [method, "{statement.month}", status],
+    [
+      statement.opening,
+      own.purchases,
+      own.charges,
+      late.purchases + late.charges,
+      own.sold,
+      late.sold,
+      statement.closing(),
+    ],
+  )
 }
 
 fn correction_rows(kept: Books) -> List<List<Text>> {
-  var entries = kept.journal.filter(entry => entry.is_correction())
-  entries.sort_by(entry => (entry.booked_in, entry.month, entry.item[..]))
-  entries.map(
-    entry => row(
-      [kept.method.title, "{entry.booked_in}", "{entry.month}", entry.item],
-      figures_of(entry.flow),
-    )
-  )
+  claim result.size == corrections(kept).size
+  claim every at, entry in corrections(kept) { shows_correction(result[at], entry) }
+
+  corrections(kept).map(entry => correction_row(kept.method.title, entry))
+}
+
+fn correction_row(method: Str, entry: Entry) -> List<Text> {
+  claim shows_correction(result, entry)
+
+  row([method, "{entry.booked_in}", "{entry.month}", entry.item], figures_of(entry.flow))
 }
 
 fn rounding_rows(method: Str, roundings: [Rounding]) -> List<List<Text>> {
@@ -114,6 +134,11 @@ fn rounding_rows(method: Str, roundings: [Rounding]) -> List<List<Text>> {
 }
 
 fn total(entries: [Entry]) -> Flow {
+  claim result.purchases == entries.sum(entry => entry.flow.purchases)
+  claim result.charges == entries.sum(entry => entry.flow.charges)
+  claim result.sold == entries.sum(entry => entry.flow.sold)
+  claim result.stock == entries.sum(entry => entry.flow.stock)
+
   var sum = Flow()
   for entry in entries { sum.add(entry.flow) }
   sum
@@ -122,5 +147,46 @@ fn total(entries: [Entry]) -> Flow {
 fn figures_of(flow: Flow) -> List<Money> { [flow.purchases, flow.charges, flow.sold, flow.stock] }
 
 fn row(labels: List<Text>, figures: [Money]) -> List<Text> {
+  claim result.size == labels.size + figures.size and result[..labels.size] == labels
+  claim every at, figure in figures { shows(result[labels.size + at], figure) }
+
   labels + figures.map(figure => figure.text())
+}
+
+// What the claims above mean by a cell's amount is what a reader would take from its text.
+spec fn shows(cell: Str, amount: Money) -> Bool {
+  Money.read(cell) is some(shown) and shown == amount
+}
+
+spec fn amount_in(cell: Str) -> Money { Money.read(cell) else 0 }
+
+spec fn shows_statement(cells: [Text], statement: Statement) -> Bool {
+  cells.size == 10
+    and cells[1] == statement.month.text()
+    and (cells[2] == "closed") == statement.is_closed
+    and shows(cells[3], statement.opening)
+    and shows(cells[4], statement.own.purchases)
+    and shows(cells[5], statement.own.charges)
+    and shows(cells[6], statement.corrections.purchases + statement.corrections.charges)
+    and shows(cells[7], statement.own.sold)
+    and shows(cells[8], statement.corrections.sold)
+    and shows(cells[9], statement.opening + statement.own.stock + statement.corrections.stock)
+}
+
+// The opening stock and all that was spent equal the cost of goods sold and the closing stock.
+spec fn month_adds_up(cells: [Text]) -> Bool {
+  cells.size == 10
+    and amount_in(cells[3]) + amount_in(cells[4]) + amount_in(cells[5]) + amount_in(cells[6])
+      == amount_in(cells[7]) + amount_in(cells[8]) + amount_in(cells[9])
+}
+
+spec fn shows_correction(cells: [Text], entry: Entry) -> Bool {
+  cells.size == 8
+    and cells[1] == entry.booked_in.text()
+    and cells[2] == entry.month.text()
+    and cells[3] == entry.item
+    and shows(cells[4], entry.flow.purchases)
+    and shows(cells[5], entry.flow.charges)
+    and shows(cells[6], entry.flow.sold)
+    and shows(cells[7], entry.flow.stock)
 }
