@@ -5,7 +5,7 @@ import ./charges { allocate, purchases_by_shipment }
 import ./decimals { Money }
 import ./flows { Figure, Flow }
 import ./ledger { Close, Ledger, Mistake, month_of }
-import ./replay { ItemMonth, Replay, figure_in }
+import ./replay { ItemMonth, Replay, counts_units, figure_in }
 import ./shares { Rounding }
 import ./stock { Method }
 
@@ -23,6 +23,7 @@ spec fn total_for(entries: [Entry], key: ItemMonth, figure: Figure) -> Money {
 
 // Whether the entries come to just these flows, for every item and month.
 spec fn come_to(entries: [Entry], flows: Map<ItemMonth, Flow>) -> Bool {
+  opaque
   every key: ItemMonth {
     every figure: Figure {
       total_for(entries, key, figure) == figure_in(flows, key, figure)
@@ -59,6 +60,10 @@ pub fn Books.of(book: Ledger, method: Method) -> Books {
     book.movements.sum(movement => movement.paid()) + book.charges.sum(charge => charge.amount)
       == result.journal.sum(entry => entry.flow.sold)
         + result.latest.items.values().sum(item => item.stock.value())
+  }
+
+  claim if succeeds {
+    result.method == method and counts_units(result.latest.items, book.movements)
   }
 
   // In the end, all the bills are spread over all the goods, which are costed from the start. That
@@ -128,7 +133,15 @@ fn Books.post_closes(edit self, book: Ledger) {
     invariant @has_only_closed_months()
     invariant @keeps_each_close()
 
-    @close(replay_at(close, book.above(close.line), @method), close.first_open)
+    replay = replay_at(close, book.above(close.line), @method)
+    spec before = self
+    @close(replay, close.first_open)
+    prove every month: YearMonth {
+      if before.is_closed_before(month) {
+        @is_closed_before(month)
+          and identical(booked_before(@journal, month), booked_before(before.journal, month))
+      }
+    }
   }
 }
 

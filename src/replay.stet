@@ -4,7 +4,7 @@ import time { YearMonth }
 import ./decimals { Money, Share }
 import ./flows { Figure, Flow }
 import ./items { Item }
-import ./ledger { Movement, month_of }
+import ./ledger { Movement, Quantity, month_of }
 import ./shares { Rounding }
 import ./stock { Method }
 
@@ -19,6 +19,24 @@ pub type Replay {
 
 pub spec fn figure_in(flows: Map<ItemMonth, Flow>, key: ItemMonth, figure: Figure) -> Money {
   if flows.get(key) is some(flow) { flow.figure(figure) } else { 0 }
+}
+
+// The items that the movements name, in the order that they first appear.
+pub spec fn items_in(movements: [Movement]) -> [Text] {
+  last = movements.last() else return []
+  earlier = items_in(movements[..movements.size - 1])
+  if earlier.has(last.item) { earlier } else { earlier + [last.item] }
+}
+
+pub spec fn units_left(movements: [Movement], item: Str) -> Quantity {
+  movements.sum(movement => if movement.item == item { movement.quantity_in() } else { 0 })
+}
+
+// Whether every item is there, with the units that came in less those that went out.
+pub spec fn counts_units(items: Map<Text, Item>, movements: [Movement]) -> Bool {
+  items.keys() == items_in(movements) and every name: Text {
+    (items.get(name)?.stock.quantity() else 0) == units_left(movements, name)
+  }
 }
 
 pub fn Replay.empty() -> Replay { Replay {} }
@@ -40,11 +58,14 @@ pub fn Replay.of(movements: [Movement], charges: [Money], method: Method) -> Rep
     }
   }
 
+  claim if succeeds { counts_units(result.items, movements) }
+
   var items = Map<Text, Item>(), flows = Map<ItemMonth, Flow>(), roundings = List<Rounding>()
   for at, movement in movements {
     invariant flows.values().sum(f => f.purchases) == movements[..at].sum(done => done.paid())
     invariant flows.values().sum(f => f.charges) == charges[..at].sum()
     invariant flows.values().sum(f => f.stock) == items.values().sum(each => each.stock.value())
+    invariant counts_units(items, movements[..at])
     invariant every key, _ in flows {
       any done in movements { month_of(done.date) == key.month }
     }

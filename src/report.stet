@@ -3,6 +3,7 @@ import ./answer_cache { AnswerCache }
 import ./books { Books, Entry }
 import ./decimals { Decimals, Money }
 import ./flows { Flow }
+import ./items { Item }
 import ./ledger { Ledger, show_quantity }
 import ./months { Statement, corrections, statements }
 import ./shares { Rounding }
@@ -11,6 +12,13 @@ import ./tables { Table }
 pub type Section = stock | totals | months | corrections | roundings
 
 pub type Report { fifo: Books, average: Books }
+  claim @fifo.method is :fifo and @average.method is :average
+
+  // The stock table has one quantity for both methods.
+  claim @fifo.latest.items.keys() == @average.latest.items.keys()
+  claim every name, item in @fifo.latest.items {
+    @average.latest.items.get(name)?.stock.quantity() == item.stock.quantity()
+  }
 
 pub fn Report.of(book: Ledger) -> Report {
   with Decimals = AnswerCache() {
@@ -39,7 +47,7 @@ pub fn Report.table(self, section: Section) -> Table {
       title: "Closing stock",
       labels: ["Item"],
       figures: ["Quantity", "Oldest first", "Moving average"],
-      rows: @fifo.latest.items.keys().sorted().map(item => @stock_row(item)),
+      rows: @stock_rows(),
     }
     :totals => Table {
       title: "Totals",
@@ -72,7 +80,53 @@ pub fn Report.table(self, section: Section) -> Table {
   }
 }
 
+fn Report.stock_rows(self) -> List<List<Text>> {
+  // The items add up to the closing stock in the totals, under both methods.
+  claim every cells in result { cells.size == 4 }
+  claim result.sum(cells => amount_in(cells.get(2) else ""))
+    == @fifo.latest.items.values().sum(item => item.stock.value())
+  claim result.sum(cells => amount_in(cells.get(3) else ""))
+    == @average.latest.items.values().sum(item => item.stock.value())
+
+  names = @fifo.latest.items.keys().sorted()
+  proof sum_by_name(@fifo.latest.items, names)
+  proof sum_by_name(@average.latest.items, names)
+  var rows = List<List<Text>>()
+  for at, name in names {
+    invariant every cells in rows { cells.size == 4 }
+    invariant rows.sum(cells => amount_in(cells.get(2) else ""))
+      == names[..at].sum(each => value_of(@fifo.latest.items, each))
+    invariant rows.sum(cells => amount_in(cells.get(3) else ""))
+      == names[..at].sum(each => value_of(@average.latest.items, each))
+
+    rows.push(@stock_row(name))
+  }
+
+  rows
+}
+
+spec fn value_of(items: Map<Text, Item>, name: Str) -> Money {
+  items.get(name)?.stock.value() else 0
+}
+
+proof fn sum_by_name(items: Map<Text, Item>, names: [Text]) {
+  require is_permutation(names, items.keys())
+  claim names.sum(name => value_of(items, name)) == items.values().sum(item => item.stock.value())
+
+  prove items.keys().map(name => value_of(items, name))
+    == items.values().map(item => item.stock.value())
+}
+
 fn Report.stock_row(self, item: Str) -> List<Text> {
+  claim result.size == 4 and result[0] == item
+  claim shows(result[2], value_of(@fifo.latest.items, item))
+  claim shows(result[3], value_of(@average.latest.items, item))
+
+  // With no units left, it's worth nothing under either method.
+  claim if @fifo.latest.items.get(item)?.stock.quantity() == 0 {
+    shows(result[2], 0) and shows(result[3], 0)
+  }
+
   fifo = @fifo.latest.items[item].stock.on_hand()
   average = @average.latest.items[item].stock.on_hand()
   [item, show_quantity(fifo.quantity), "{fifo.value}", "{average.value}"]
