@@ -46,9 +46,13 @@ pub fn allocate(movements: [Movement], bills: [Charge]) -> Allocation {
     }
   }
 
+  // Every share that was rounded is reported.
+  claim if succeeds { shares.lists_rounded(result.roundings, shares.spread_out()) }
+
   shipments = purchases_by_shipment(movements)
   var charges = List.filled(movements.size, Money(0)), roundings = List<Rounding>()
   for done, charge in bills {
+    invariant shares.lists_rounded(roundings, shares.spread_out())
     invariant charges.size == movements.size
     invariant every at, movement in movements {
       bills[..done].sum(bill => least_share(bill, movement, movements))
@@ -96,6 +100,11 @@ fn add_charge(
   proved require charges.size == movements.size
   proved require purchases == positions_of(charge.shipment, movements, movements.size)
   claim charges.size == movements.size
+  claim if succeeds {
+    (old roundings).is_prefix_of(roundings)
+      and shares.lists_rounded(roundings[(old roundings).size..], shares.spread_out())
+  }
+
   claim if succeeds { charges.sum() == (old charges).sum() + charge.amount }
   claim if succeeds {
     every at, movement in movements {
@@ -134,6 +143,8 @@ fn add_charge(
   }
 
   for done, share in parts {
+    invariant (old roundings).is_prefix_of(roundings)
+      and shares.lists_rounded(roundings[(old roundings).size..], parts[..done])
     invariant charges.size == movements.size
     invariant charges.sum() == (old charges).sum() + parts[..done].sum(part => part.amount)
     invariant every i, place in purchases {

@@ -3,6 +3,7 @@ import ./decimals { Money, Share }
 import ./flows { Flow }
 import ./ledger { Mistake, Movement, Quantity }
 import ./lots { Lot }
+import ./shares
 import ./stock { Method, Shortage, Stock }
 
 pub type Item {
@@ -30,6 +31,8 @@ pub fn Item.apply(
   claim if succeeds {
     @stock.quantity() == old @stock.quantity() + movement.quantity_in()
   }
+
+  claim if succeeds { worked_out == old worked_out + shares.prorated() }
 
   match movement.kind {
     :purchase(price, _) => @purchase(movement, price, charges)

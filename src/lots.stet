@@ -29,6 +29,7 @@ pub fn Lot.split_off(edit self, quantity: Quantity, edit worked_out: List<Share>
   }
 
   claim if succeeds { result.value + @value == old @value }
+  claim if succeeds { worked_out == old worked_out + shares.prorated() }
 
   if quantity == 0 { return Lot.empty() }
   if quantity == @quantity { return replace(edit self, Lot.empty()) }

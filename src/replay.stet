@@ -60,22 +60,30 @@ pub fn Replay.of(movements: [Movement], charges: [Money], method: Method) -> Rep
 
   claim if succeeds { counts_units(result.items, movements) }
 
+  // Every share that was rounded is reported.
+  claim if succeeds { shares.lists_rounded(result.roundings, shares.prorated()) }
+
   var items = Map<Text, Item>(), flows = Map<ItemMonth, Flow>(), roundings = List<Rounding>()
   for at, movement in movements {
     invariant flows.values().sum(f => f.purchases) == movements[..at].sum(done => done.paid())
     invariant flows.values().sum(f => f.charges) == charges[..at].sum()
     invariant flows.values().sum(f => f.stock) == items.values().sum(each => each.stock.value())
+    invariant shares.lists_rounded(roundings, shares.prorated())
     invariant counts_units(items, movements[..at])
     invariant every key, _ in flows {
       any done in movements { month_of(done.date) == key.month }
     }
 
+    spec earlier = shares.prorated()
     var worked_out = List<Share>()
     edit item = items.get_or_insert(movement.item, Item(method))
     flow = item.apply(movement, charges[at], edit worked_out)
     key = ItemMonth { month: month_of(movement.date), item: movement.item }
     flows.get_or_insert(key, Flow()).add(flow)
-    for share in worked_out {
+    prove shares.prorated() == earlier + worked_out
+    for noted, share in worked_out {
+      invariant shares.lists_rounded(roundings, earlier + worked_out[..noted])
+
       shares.note_rounding(edit roundings, share, movement.line, movement.item)
     }
   }

@@ -7,6 +7,17 @@ pub data WrongAnswer {}
 // A share that wasn't a whole number of cents, and the ledger line and the item that it was for.
 pub data Rounding { line: Int, item: Text, unrounded: Text, amount: Money }
 
+// The shares that Python has given for sales and returns, and for charges, during the call that a
+// claim is about.
+pub spec fn prorated() -> [Share] { Decimals.prorate.calls.filter_map(call => call.result) }
+pub spec fn spread_out() -> [Share] { Decimals.spread.calls.flat_map(call => call.result else []) }
+
+// Whether the list has each of these shares that was rounded, once and in order, and nothing else.
+pub spec fn lists_rounded(roundings: [Rounding], shares: [Share]) -> Bool {
+  roundings.map(each => Share { amount: each.amount, unrounded: each.unrounded })
+    == shares.filter(share => share.unrounded is not none)
+}
+
 pub fn note_rounding(edit roundings: List<Rounding>, share: Share, line: Int, item: Str) {
   if share.unrounded is some(unrounded) {
     roundings.push(Rounding { line, item, unrounded, amount: share.amount })
@@ -37,6 +48,8 @@ pub fn prorate(amount: Money, part: Int, whole: Int) -> Share {
   claim if succeeds { 0 <= result.amount <= amount }
   claim if succeeds and part == whole { result.amount == amount }
 
+  claim if succeeds { prorated() == [result] }
+
   share = Decimals.prorate(amount, part, whole)
   is_nearest = scaled_error(share, amount, part, whole) <= whole / 2
   if not (is_nearest and is_fair(share, amount, part, whole)) { fail WrongAnswer {} }
@@ -53,6 +66,8 @@ pub fn spread(amount: Money, weights: [Int]) -> List<Share> {
   claim if succeeds {
     every at, share in result { is_fair(share, amount, weights[at], weights.sum()) }
   }
+
+  claim if succeeds { spread_out() == result }
 
   shares = Decimals.spread(amount, weights)
   if shares.size != weights.size { fail WrongAnswer {} }

@@ -2,6 +2,7 @@
 import ./decimals { Money, Share }
 import ./ledger { Quantity }
 import ./lots { Lot }
+import ./shares
 
 pub table Method | title: Str {
   fifo           | "oldest first"
@@ -56,12 +57,14 @@ pub fn Stock.issue(
   }
 
   claim if succeeds { result.value + @value() == old @value() }
+  claim if succeeds { worked_out == old worked_out + shares.prorated() }
 
   var taken = Lot.empty()
   if preferred_shipment is some(shipment) {
     for at in @oldest..@layers.size {
       invariant taken.quantity <= quantity and taken.quantity + @quantity() == old @quantity()
       invariant taken.value + @value() == old @value()
+      invariant worked_out == old worked_out + shares.prorated()
 
       if @layers[at].shipment == shipment {
         @layers[at].fill(edit taken, quantity, edit worked_out)
@@ -70,6 +73,8 @@ pub fn Stock.issue(
   }
 
   while taken.quantity < quantity {
+    invariant worked_out == old worked_out + shares.prorated()
+
     if @oldest == @layers.size { fail Shortage { on_hand: taken.quantity } }
     @layers[@oldest].fill(edit taken, quantity, edit worked_out)
     if @layers[@oldest].lot.quantity == 0 { @oldest += 1 }
