@@ -17,6 +17,8 @@ pub type Stock {
   layers: List<Layer> = [],
   oldest: Size = 0,  // the layers before this one are used up
 }
+  // No units are left behind where nothing could take them out.
+  claim @oldest <= @layers.size and every at in 0..@oldest { @layers[at].lot.quantity == 0 }
 
 pub data Shortage { on_hand: Quantity }
 
@@ -52,6 +54,9 @@ pub fn Stock.issue(
   edit worked_out: List<Share>,
 ) -> Lot {
   require quantity > 0
+
+  // Units that are on hand are never said to be short.
+  claim if fails Shortage(_) { old @quantity() < quantity }
   claim if succeeds {
     result.quantity == quantity and @quantity() == old @quantity() - quantity
   }
