@@ -1,5 +1,6 @@
 // These tests run the real main, and the real Python, on a simulated machine.
 import server/scenarios { CommandResult, run_command, start_command, write_file }
+import ./decimals { Decimals }
 import ./samples { csv_of }
 
 const example: Str = embed "../example/ledger.csv"
@@ -53,6 +54,29 @@ test "a ledger that's wrong or missing gives no report" with scenarios {
     expect run_command("x")
       == CommandResult { exit_code: 2, stderr: "stockcost: \"x\": no such file or folder\n" }
   })
+}
+
+test "a wrong answer from Python gives no report" with scenarios {
+  Decimals.spread.answer_next([])
+  with_tool(() => {
+    expect run_command("in") == CommandResult {
+      exit_code: 3,
+      stderr: "stockcost: Python's arithmetic failed its check, so there's no report\n",
+    }
+  })
+}
+
+// NOTES.md asks the owner whether January's 3.33 should still be listed.
+test "a closed month's rounding is listed until a late bill replaces it" {
+  january = [
+    "2026-01-05,purchase,S1,tea,3,10,,", "2026-01-06,sale,I1,tea,1,,,", "2026-01-31,close,,,,,,",
+  ].join("\n")
+  at_close = Report.of(ledger_csv.parse(csv_of([january])))
+  expect at_close.table(:roundings).rows.map(cells => cells[4]) == ["3.33", "3.33"]
+
+  later = Report.of(ledger_csv.parse(csv_of([january, "2026-02-01,charge,S1,,,2,,value"])))
+  expect later.table(:months).rows[0][7] == "3.33"
+  expect later.table(:roundings).rows.is_empty()
 }
 
 test "the largest numbers that a ledger may hold are valued to the cent" {
