@@ -130,6 +130,8 @@ fn add_charge(
     least_share(charge, movements[at], movements)
       <= parts[i].amount.units
       <= most_share(charge, movements[at], movements)
+  } by {
+    within_a_cent(charge, movements[at], movements, parts[i].amount.units)
   }
 
   prove every j in 0..purchases.size {
@@ -161,6 +163,15 @@ fn add_charge(
   }
 }
 
+// A share that's less than a cent from exact is the exact one, rounded down or up.
+proof fn within_a_cent(bill: Charge, movement: Movement, movements: [Movement], cents: Int) {
+  spec whole = movements.sum(each => stake(each, bill))
+
+  require -whole < cents * whole - bill.amount.units * stake(movement, bill) < whole
+
+  claim least_share(bill, movement, movements) <= cents <= most_share(bill, movement, movements)
+}
+
 proof fn stakes_add_up(bill: Charge, movements: [Movement], end: Int) {
   require 0 <= end <= movements.size
   claim positions_of(bill.shipment, movements, end).sum(at => stake(movements[at], bill))
@@ -171,6 +182,8 @@ proof fn stakes_add_up(bill: Charge, movements: [Movement], end: Int) {
 
 // A purchase's weight or value, whichever the charge is spread by.
 fn measure(purchase: Movement, charge: Charge) -> Int {
+  claim if succeeds and purchase.ref == charge.shipment { result == stake(purchase, charge) }
+
   :purchase(price, weight) = purchase.kind else panic("a shipment has only purchases")
   match charge.basis {
     :value => price.units
