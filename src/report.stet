@@ -7,6 +7,7 @@ import ./items { Item }
 import ./ledger { Ledger, show_quantity }
 import ./months { Statement, corrections, statements }
 import ./shares { Rounding }
+import ./stock { Method }
 import ./tables { Table }
 
 pub type Section = stock | totals | months | corrections | roundings
@@ -21,6 +22,12 @@ pub type Report { fifo: Books, average: Books }
   }
 
 pub fn Report.of(book: Ledger) -> Report {
+  // All that's proved of the books holds of the report's, for this very ledger.
+  claim if succeeds {
+    (any Books.of(given, _) returned kept { given == book and identical(result.fifo, kept) })
+      and any Books.of(given, _) returned kept { given == book and identical(result.average, kept) }
+  }
+
   with Decimals = AnswerCache() {
     Report { fifo: Books.of(book, :fifo), average: Books.of(book, :average) }
   }
@@ -38,8 +45,37 @@ pub fn Report.summary(self) -> Text {
 }
 
 pub fn Report.table(self, section: Section) -> Table {
+  claim if section is :stock { @shows_stock(result.rows) }
+  claim if section is :totals {
+    result.rows.size == 2
+      and shows_totals(result.rows[0], @fifo)
+      and shows_totals(result.rows[1], @average)
+  }
+
   claim if section is :months {
     every cells in result.rows { month_adds_up(cells) }
+  }
+
+  // These have the rows of oldest first, then those of moving average, and no others.
+  claim if section is :months {
+    count = statements(@fifo).size
+    count <= result.rows.size
+      and shows_statements(result.rows[..count], :fifo, statements(@fifo))
+      and shows_statements(result.rows[count..], :average, statements(@average))
+  }
+
+  claim if section is :corrections {
+    count = corrections(@fifo).size
+    count <= result.rows.size
+      and shows_corrections(result.rows[..count], :fifo, corrections(@fifo))
+      and shows_corrections(result.rows[count..], :average, corrections(@average))
+  }
+
+  claim if section is :roundings {
+    shows_roundings(
+      result.rows,
+      @fifo.charge_roundings + @fifo.latest.roundings + @average.latest.roundings,
+    )
   }
 
   match section {
@@ -81,19 +117,14 @@ pub fn Report.table(self, section: Section) -> Table {
 }
 
 fn Report.stock_rows(self) -> List<List<Text>> {
-  // The items add up to the closing stock in the totals, under both methods.
-  claim every cells in result { cells.size == 4 }
-  claim result.sum(cells => amount_in(cells.get(2) else ""))
-    == @fifo.latest.items.values().sum(item => item.stock.value())
-  claim result.sum(cells => amount_in(cells.get(3) else ""))
-    == @average.latest.items.values().sum(item => item.stock.value())
+  claim @shows_stock(result)
 
   names = @fifo.latest.items.keys().sorted()
   proof sum_by_name(@fifo.latest.items, names)
   proof sum_by_name(@average.latest.items, names)
   var rows = List<List<Text>>()
   for at, name in names {
-    invariant every cells in rows { cells.size == 4 }
+    invariant every cells in rows { @shows_item(cells) }
     invariant rows.sum(cells => amount_in(cells.get(2) else ""))
       == names[..at].sum(each => value_of(@fifo.latest.items, each))
     invariant rows.sum(cells => amount_in(cells.get(3) else ""))
@@ -118,9 +149,7 @@ proof fn sum_by_name(items: Map<Text, Item>, names: [Text]) {
 }
 
 fn Report.stock_row(self, item: Str) -> List<Text> {
-  claim result.size == 4 and result[0] == item
-  claim shows(result[2], value_of(@fifo.latest.items, item))
-  claim shows(result[3], value_of(@average.latest.items, item))
+  claim @shows_item(result) and result[0] == item
 
   // With no units left, it's worth nothing under either method.
   claim if @fifo.latest.items.get(item)?.stock.quantity() == 0 {
@@ -133,25 +162,20 @@ fn Report.stock_row(self, item: Str) -> List<Text> {
 }
 
 fn totals_row(kept: Books) -> List<Text> {
-  claim result.size == 5 and result[0] == kept.method.title
-  claim shows(result[1], kept.journal.sum(entry => entry.flow.purchases))
-  claim shows(result[2], kept.journal.sum(entry => entry.flow.charges))
-  claim shows(result[3], kept.journal.sum(entry => entry.flow.sold))
-  claim shows(result[4], kept.latest.items.values().sum(item => item.stock.value()))
+  claim shows_totals(result, kept)
 
   row([kept.method.title], figures_of(total(kept.journal)))
 }
 
 fn month_rows(kept: Books) -> List<List<Text>> {
-  claim result.size == statements(kept).size
-  claim every at, statement in statements(kept) { shows_statement(result[at], statement) }
+  claim shows_statements(result, kept.method, statements(kept))
   claim every cells in result { month_adds_up(cells) }
 
   statements(kept).map(statement => month_row(kept.method.title, statement))
 }
 
 fn month_row(method: Str, statement: Statement) -> List<Text> {
-  claim shows_statement(result, statement) and month_adds_up(result)
+  claim shows_statement(result, statement) and month_adds_up(result) and result[0] == method
 
   status = if statement.is_closed { "closed" } else { "open" }
   own = statement.own
@@ -171,19 +195,20 @@ fn month_row(method: Str, statement: Statement) -> List<Text> {
 }
 
 fn correction_rows(kept: Books) -> List<List<Text>> {
-  claim result.size == corrections(kept).size
-  claim every at, entry in corrections(kept) { shows_correction(result[at], entry) }
+  claim shows_corrections(result, kept.method, corrections(kept))
 
   corrections(kept).map(entry => correction_row(kept.method.title, entry))
 }
 
 fn correction_row(method: Str, entry: Entry) -> List<Text> {
-  claim shows_correction(result, entry)
+  claim shows_correction(result, entry) and result[0] == method
 
   row([method, "{entry.booked_in}", "{entry.month}", entry.item], figures_of(entry.flow))
 }
 
 fn rounding_rows(method: Str, roundings: [Rounding]) -> List<List<Text>> {
+  claim shows_roundings(result, roundings)
+
   roundings.map(each => [method, each.item, "{each.line}", each.unrounded, "{each.amount}"])
 }
 
@@ -214,6 +239,36 @@ spec fn shows(cell: Str, amount: Money) -> Bool {
 
 spec fn amount_in(cell: Str) -> Money { Money.read(cell) else 0 }
 
+// Each row has its item's values, and they add up to the closing stock in the totals.
+spec fn Report.shows_stock(self, rows: [List<Text>]) -> Bool {
+  (every cells in rows { @shows_item(cells) })
+    and rows.sum(cells => amount_in(cells.get(2) else ""))
+      == @fifo.latest.items.values().sum(item => item.stock.value())
+    and rows.sum(cells => amount_in(cells.get(3) else ""))
+      == @average.latest.items.values().sum(item => item.stock.value())
+}
+
+spec fn Report.shows_item(self, cells: [Text]) -> Bool {
+  cells.size == 4
+    and shows(cells[2], value_of(@fifo.latest.items, cells[0]))
+    and shows(cells[3], value_of(@average.latest.items, cells[0]))
+}
+
+spec fn shows_totals(cells: [Text], kept: Books) -> Bool {
+  cells.size == 5
+    and cells[0] == kept.method.title
+    and shows(cells[1], kept.journal.sum(entry => entry.flow.purchases))
+    and shows(cells[2], kept.journal.sum(entry => entry.flow.charges))
+    and shows(cells[3], kept.journal.sum(entry => entry.flow.sold))
+    and shows(cells[4], kept.latest.items.values().sum(item => item.stock.value()))
+}
+
+spec fn shows_statements(rows: [List<Text>], method: Method, all: [Statement]) -> Bool {
+  rows.size == all.size and every at, statement in all {
+    shows_statement(rows[at], statement) and rows[at][0] == method.title
+  }
+}
+
 spec fn shows_statement(cells: [Text], statement: Statement) -> Bool {
   cells.size == 10
     and cells[1] == statement.month.text()
@@ -234,6 +289,12 @@ spec fn month_adds_up(cells: [Text]) -> Bool {
       == amount_in(cells[7]) + amount_in(cells[8]) + amount_in(cells[9])
 }
 
+spec fn shows_corrections(rows: [List<Text>], method: Method, all: [Entry]) -> Bool {
+  rows.size == all.size and every at, entry in all {
+    shows_correction(rows[at], entry) and rows[at][0] == method.title
+  }
+}
+
 spec fn shows_correction(cells: [Text], entry: Entry) -> Bool {
   cells.size == 8
     and cells[1] == entry.booked_in.text()
@@ -243,4 +304,16 @@ spec fn shows_correction(cells: [Text], entry: Entry) -> Bool {
     and shows(cells[5], entry.flow.charges)
     and shows(cells[6], entry.flow.sold)
     and shows(cells[7], entry.flow.stock)
+}
+
+spec fn shows_roundings(rows: [List<Text>], all: [Rounding]) -> Bool {
+  rows.size == all.size and every at, rounding in all { shows_rounding(rows[at], rounding) }
+}
+
+spec fn shows_rounding(cells: [Text], rounding: Rounding) -> Bool {
+  cells.size == 5
+    and cells[1] == rounding.item
+    and cells[2].to_int() == rounding.line
+    and cells[3] == rounding.unrounded
+    and shows(cells[4], rounding.amount)
 }
