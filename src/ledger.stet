@@ -115,6 +115,11 @@ pub proof fn later_rows_were_not_known(
 // A mistake in the ledger, in words for the person who keeps it.
 pub data Mistake { line: Int, message: Text }
 
-pub fn month_of(date: Date) -> YearMonth { YearMonth { year: date.year, month: date.month } }
+pub fn month_of(date: Date) -> YearMonth {
+  // Other claims name this, so they couldn't notice a slip in it.
+  claim result.year == date.year and result.month == date.month
+
+  YearMonth { year: date.year, month: date.month }
+}
 
 pub fn show_quantity(quantity: Quantity) -> Text { quantity.text().without_trailing_zeros() }

@@ -43,6 +43,9 @@ fn is_fair(share: Share, amount: Money, part: Int, whole: Int) -> Bool {
 pub fn prorate(amount: Money, part: Int, whole: Int) -> Share {
   require amount >= 0, 0 < part <= whole
   claim if succeeds { is_fair(result, amount, part, whole) }
+  claim if succeeds {
+    -whole <= 2 * (result.amount.units * whole - amount.units * part) <= whole
+  }
 
   // A part never costs more than the whole, and taking everything leaves no cent behind.
   claim if succeeds { 0 <= result.amount <= amount }
