@@ -74,6 +74,7 @@ pub fn Replay.of(movements: [Movement], charges: [Money], method: Method) -> Rep
       any done in movements { month_of(done.date) == key.month }
     }
 
+    proof count_one_more(movements, at)
     spec earlier = shares.prorated()
     var worked_out = List<Share>()
     edit item = items.get_or_insert(movement.item, Item(method))
@@ -81,12 +82,33 @@ pub fn Replay.of(movements: [Movement], charges: [Money], method: Method) -> Rep
     key = ItemMonth { month: month_of(movement.date), item: movement.item }
     flows.get_or_insert(key, Flow()).add(flow)
     prove shares.prorated() == earlier + worked_out
-    for noted, share in worked_out {
-      invariant shares.lists_rounded(roundings, earlier + worked_out[..noted])
-
-      shares.note_rounding(edit roundings, share, movement.line, movement.item)
-    }
+    note_roundings(edit roundings, worked_out, movement)
   }
 
   Replay { items, flows, roundings }
+}
+
+fn note_roundings(edit roundings: List<Rounding>, worked_out: [Share], movement: Movement) {
+  claim shares.as_shares(roundings)
+    == shares.as_shares(old roundings) + shares.rounded_ones(worked_out)
+
+  for noted, share in worked_out {
+    invariant shares.as_shares(roundings)
+      == shares.as_shares(old roundings) + shares.rounded_ones(worked_out[..noted])
+
+    shares.note_rounding(edit roundings, share, movement.line, movement.item)
+  }
+}
+
+proof fn count_one_more(movements: [Movement], at: Int) {
+  require 0 <= at < movements.size
+
+  spec next = movements[at]
+  spec earlier = items_in(movements[..at])
+  claim items_in(movements[..at + 1])
+    == if earlier.has(next.item) { earlier } else { earlier + [next.item] }
+  claim every name: Text {
+    units_left(movements[..at + 1], name)
+      == units_left(movements[..at], name) + if next.item == name { next.quantity_in() } else { 0 }
+  }
 }

@@ -14,8 +14,15 @@ pub spec fn spread_out() -> [Share] { Decimals.spread.calls.flat_map(call => cal
 
 // Whether the list has each of these shares that was rounded, once and in order, and nothing else.
 pub spec fn lists_rounded(roundings: [Rounding], shares: [Share]) -> Bool {
+  as_shares(roundings) == rounded_ones(shares)
+}
+
+pub spec fn as_shares(roundings: [Rounding]) -> [Share] {
   roundings.map(each => Share { amount: each.amount, unrounded: each.unrounded })
-    == shares.filter(share => share.unrounded is not none)
+}
+
+pub spec fn rounded_ones(shares: [Share]) -> [Share] {
+  shares.filter(share => share.unrounded is not none)
 }
 
 pub fn note_rounding(edit roundings: List<Rounding>, share: Share, line: Int, item: Str) {
