@@ -7,6 +7,7 @@ SPEC.md is silent on these. Each says what the program does until the owner deci
 - **Which month does a charge belong to?** The month in which its goods arrived, whatever the bill's own date. If that month is closed, the charge is a correction.
 - **Does "returns" include returns to suppliers?** Yes. The refund is taken off purchases. Any gap between it and the units' cost, such as freight that isn't refunded, is cost of goods sold, since the spec's equation has no other place for it.
 - **May stock go below zero?** No. Units that aren't there have no cost, so the ledger is refused.
+- **Should a closed month's own roundings stay listed?** They don't. The roundings are those of the final recalculation, and not of closed months as they were first booked. If January booked a third of 10.00 as 3.33, and a late bill makes that an exact 4.00, January still shows 3.33 but no rounding is listed.
 - **How much of the arithmetic is Python's?** Every share of an amount, which is all that can round. Stet reads, adds and subtracts whole cents.
 
 ## Rules that must always hold
@@ -23,7 +24,7 @@ SPEC.md is silent on these. Each says what the program does until the owner deci
 - A charge's spare cents go to the largest remainders. A tie goes to the purchase that arrived first.
 - Spreading by value goes by the purchase price, without earlier charges.
 - A charge covers every purchase with its ref, including those entered after it and units that went back to the supplier.
-- A charge is refused if the ledger has no such shipment, if a weight that it needs is missing, or if the weights or values add up to zero. If it's above a `close` and its shipment is below, it waits for the goods.
+- A charge is refused if the ledger has no such shipment, if a weight that it needs is missing, or if the weights or values add up to zero. At a `close`, it waits for the goods unless one of its shipment's purchases is above that row and dated in a month that's then closed.
 - Credits may not bring a purchase's cost below zero.
 - A customer's return comes back at the recalculated cost of its sale. Under oldest first it's then the newest stock.
 - A return to a supplier leaves at the current average, or under oldest first from what's left of its own shipment and then from the oldest stock.
@@ -31,6 +32,5 @@ SPEC.md is silent on these. Each says what the program does until the owner deci
 - Any row dated in a closed month and entered below its `close` is a correction, as a late charge is.
 - The rows above a `close` have to be possible on their own, for the months that it closes.
 - The months table leaves out months in which nothing was booked.
-- The roundings are those of the final recalculation, and not of closed months as they were first booked.
 - Items and refs are compared exactly, apart from the spaces around them. There's one currency.
 - Ignoring signs, a ledger's amounts may add up to 10^16, and its quantities and its weights to 10^15 each, so that no total can overflow.

@@ -37,11 +37,24 @@ To close a month and all before it, add a `close` row dated that month's last da
 On our test machine, 108,000 rows with 36 closes take 6 s and 180 MB, and a million rows with 12 closes take 36 s and 1.4 GB. Time grows with rows times closes.
 
 ## What's proved
-For any ledger that's accepted, under both methods, and whatever Python answers:
-- Purchases, less refunds, plus charges equal the cost of goods sold plus remaining stock, to the cent. Each entry in the books balances too, corrections included.
-- An item with no units has no value, and no item has a negative quantity or value.
-- Booking a replay changes no earlier entry and adds none to a closed month, and every correction goes in the first open month. Working out what was closed and known at each `close` row is only tested.
+The proofs start at the rows as they were read, and stop at the cells of the tables. They hold under both methods, for every ledger that gets a report. The numbers are those of the rules in [NOTES.md](NOTES.md).
 
-**Checked on every call:** Python's share for a sale or a return is the nearest cent. A charge's shares add up to it, and each is within a cent of exact. A share is marked as rounded exactly when it was. If a check fails, there's no report.
+1. **Nothing is lost.** Purchases, less refunds, plus charges equal the cost of goods sold plus remaining stock, to the cent. Each entry in the books balances too, corrections included.
+2. **No units, no value.** An item has the units that came in less those that went out. With none left it has no value, and no item has a negative quantity or value.
+3. **Closed months stay closed.** For each item and month, what's booked up to a `close` comes to just what was worked out from the rows above it, whatever comes after. A row with a later line isn't among those, whatever its date. Every correction is booked in a month that a close left as the first open one. That two separate runs print a closed month alike is only tested, since it also rests on the CSV reader and on Python giving the same answers.
+4. **A charge falls on its own shipment.** In the final costs, only that shipment's purchases bear it, by their weights or prices. That the shares are fair and add up is checked on every call, as below. That a purchase's share then goes to the right item and month is only tested.
+5. **A late bill is costed like any other.** The final costs come from one replay of all the goods with all the bills, which is given none of the closes. For each item and month, the books with their corrections come to just that replay. That moving a bill in the file changes no final cost is only tested.
+6. **No rounding is dropped.** The `roundings` table has each rounded share of the final recalculation once, with its amount, and nothing else. Its method, line, item and unrounded digits are only tested, and so is the count in the full report.
 
-**Only tested:** reading the CSV, accepting every valid ledger, which purchases a charge falls on, which units each method takes, the amount of each correction, collecting the roundings, and adding up and printing the tables. Generated ledgers are compared with an independent model, in src/model.tests.
+The amounts in the other tables are proved to be those in the books. Each month's row adds up, and opens where the one before it closed. Its late costs and its COGS correction are the sums of the `corrections` rows that are booked in it. The items' values add up to the closing stock in `totals`.
+
+**Checked on every call:** nothing is proved of the Python. Its share for a sale or a return has to be the nearest cent. A charge's shares have to add up to it, and each be within a cent of exact. A share has to be marked as rounded exactly when it was. If a check fails, there's no report.
+
+**Only tested,** besides the above:
+- reading the CSV, accepting every valid ledger, and refusing the others
+- which units each method takes, what they cost, and what a return comes back at
+- which bills count at a close, and the month that each movement belongs to
+- which way half a cent goes, and which lines get a charge's spare cents
+- the stock table's list of items and their printed quantities, the headings, the layout as text or CSV, and the exit codes
+
+For generated ledgers, every cell of every table is compared with an independent model, in src/model.tests. Other tests in src/report.tests add rows below a close, move a bill across one, and add up the printed tables. test/large.py runs the built program on three years of trade.
