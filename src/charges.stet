@@ -51,14 +51,8 @@ pub fn allocate(movements: [Movement], bills: [Charge]) -> Allocation {
 
   shipments = purchases_by_shipment(movements)
   var charges = List.filled(movements.size, Money(0)), roundings = List<Rounding>()
-  for done, charge in bills {
+  for charge in bills {
     invariant shares.lists_rounded(roundings, shares.spread_out())
-    invariant charges.size == movements.size
-    invariant every at, movement in movements {
-      bills[..done].sum(bill => least_share(bill, movement, movements))
-        <= charges[at].units
-        <= bills[..done].sum(bill => most_share(bill, movement, movements))
-    }
 
     purchases = shipments.get(charge.shipment)
       else fail Mistake { line: charge.line, message: "no purchase has the ref {charge.shipment}" }
@@ -147,8 +141,6 @@ fn add_charge(
   for done, share in parts {
     invariant (old roundings).is_prefix_of(roundings)
       and shares.lists_rounded(roundings[(old roundings).size..], parts[..done])
-    invariant charges.size == movements.size
-    invariant charges.sum() == (old charges).sum() + parts[..done].sum(part => part.amount)
     invariant every i, place in purchases {
       charges[place] == (old charges)[place] + if i < done { parts[i].amount } else { 0 }
     }

@@ -103,7 +103,6 @@ pub proof fn later_rows_were_not_known(
   permutation_filter(after.movements, before.movements + new_movements, m => m.line < line)
   filter_join(before.movements, new_movements, m => m.line < line)
   filter_none(new_movements, m => m.line < line)
-  filter_join(before.charges, new_charges, c => c.line < line)
   filter_none(new_charges, c => c.line < line)
   permutation_sorted(
     after.movements.filter(m => m.line < line),

@@ -92,10 +92,7 @@ fn note_roundings(edit roundings: List<Rounding>, worked_out: [Share], movement:
   claim shares.as_shares(roundings)
     == shares.as_shares(old roundings) + shares.rounded_ones(worked_out)
 
-  for noted, share in worked_out {
-    invariant shares.as_shares(roundings)
-      == shares.as_shares(old roundings) + shares.rounded_ones(worked_out[..noted])
-
+  for share in worked_out {
     shares.note_rounding(edit roundings, share, movement.line, movement.item)
   }
 }

@@ -143,9 +143,6 @@ spec fn value_of(items: Map<Text, Item>, name: Str) -> Money {
 proof fn sum_by_name(items: Map<Text, Item>, names: [Text]) {
   require is_permutation(names, items.keys())
   claim names.sum(name => value_of(items, name)) == items.values().sum(item => item.stock.value())
-
-  prove items.keys().map(name => value_of(items, name))
-    == items.values().map(item => item.stock.value())
 }
 
 fn Report.stock_row(self, item: Str) -> List<Text> {

@@ -67,6 +67,7 @@ pub fn Stock.issue(
   var taken = Lot.empty()
   if preferred_shipment is some(shipment) {
     for at in @oldest..@layers.size {
+      // Units and value only move from the layers to `taken`.
       invariant taken.quantity <= quantity and taken.quantity + @quantity() == old @quantity()
       invariant taken.value + @value() == old @value()
       invariant worked_out == old worked_out + shares.prorated()
@@ -78,6 +79,7 @@ pub fn Stock.issue(
   }
 
   while taken.quantity < quantity {
+    // No share that Python gave is left out.
     invariant worked_out == old worked_out + shares.prorated()
 
     if @oldest == @layers.size { fail Shortage { on_hand: taken.quantity } }
