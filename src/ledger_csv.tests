@@ -23,6 +23,11 @@ test "a spreadsheet's export is read, whatever the order of its columns" {
   expect book.movements.map(movement => "{movement.line} {movement.item}") == ["3 a, b"]
 }
 
+test "two columns that are ignored may have the same heading" {
+  book = parse("date,kind,ref,note,item,quantity,note\n2026-01-02,sale,I1,ours,tea,1,theirs\n")
+  expect book.movements.map(movement => movement.item) == ["tea"]
+}
+
 const bad_rows: [(Str, Str)] = [
   ("2026-02-30,sale,I,tea,1,,,", "date must be a day such as 2026-01-31"),
   ("2026-02-01,sale,I,,1,,,", "item is missing"),
