@@ -28,6 +28,44 @@ test "two columns that are ignored may have the same heading" {
   expect book.movements.map(movement => movement.item) == ["tea"]
 }
 
+const every_column: [Str] = [
+  "date,kind,ref,item,quantity,amount,weight,basis",
+  "2026-01-05,purchase,S1,tea,3,10,2,",
+  "2026-01-06,charge,S1,,,4,,weight",
+]
+
+table Extra | heading: Str {
+  note      | "note"
+  capital   | " Note"
+  blank     | ""
+  lookalike | "amounts"
+}
+
+test "other columns change nothing, whatever their headings, cells and places" (
+  extras: List<(Extra, u8, Text)>,
+) {
+  var rows = every_column.map(line => line.split(',').map(cell => Text(cell)))
+  for (extra, place, cell) in extras {
+    at = Int(place) % (rows[0].size + 1)
+    for index, edit row in rows {
+      // A line break would change the rows' line numbers.
+      row.insert(at, if index == 0 { extra.heading } else { cell.replace("\n", "") })
+    }
+  }
+
+  var writer = csv.Writer.for_programs(',')
+  for row in rows { writer.write_row(row) }
+  expect parse(writer.take_text()) == parse(every_column.join("\n"))
+}
+
+test "a column that's read can't be there twice" {
+  name = each(Column.all).name
+  expect parse("{every_column[0]},{each(name, " {name.upper_ascii()}")}\n") fails Mistake {
+    line: 1,
+    ..,
+  }
+}
+
 const bad_rows: [(Str, Str)] = [
   ("2026-02-30,sale,I,tea,1,,,", "date must be a day such as 2026-01-31"),
   ("2026-02-01,sale,I,,1,,,", "item is missing"),
@@ -45,6 +83,8 @@ const bad_rows: [(Str, Str)] = [
   ("2026-02-05,close,,,,,,", "a close must be dated the last day of the month that it closes"),
   ("2026-01-31,close,,,,,,", "2026-01 was already closed on line 2"),
   ("9999-12-31,close,,,,,,", "no month would be left open"),
+  ("2026-02-01,sale,I,tea,1,,", "a row has a different number of cells than the header"),
+  ("2026-02-01,purchase,S,tea,1,1,000,,", "a row has a different number of cells than the header"),
   ("2026-02-01,sale,\"I", "a quote isn't closed"),
 ]
 
