@@ -15,6 +15,7 @@ const max_column_total = 1_000_000_000_000_000_000
 
 type Parser {
   reader: csv.Reader,
+  positions: Map<Column, Int>,
   used: List<Column> = [],  // the cells of the current row that have been read
   totals: Map<Column, Int> = Map(),
 }
@@ -30,17 +31,37 @@ pub fn parse(text: Str) -> Ledger {
 }
 
 fn parse_rows(text: Str) -> Ledger {
-  var parser = Parser { reader: csv.named_reader(text, ',') }, book = Rows {}
-  parser.reader.rename_columns(name => name.trim().lower_ascii())
-  if not (parser.reader.names.has("date") and parser.reader.names.has("kind")) {
-    fail Mistake { line: 1, message: "expected a header, with the columns date and kind" }
-  }
-
+  var reader = csv.reader(text, ',')
+  headings = if reader.next() { copy reader.row } else { [] }
+  var parser = Parser { reader, positions: find_columns(headings) }, book = Rows {}
   while parser.reader.next() {
+    if parser.reader.row.size != headings.size {
+      fail parser.mistake("a row has a different number of cells than the header")
+    }
+
     if not parser.reader.row.all(cell => cell.is_blank()) { parser.add_row(edit book) }
   }
 
   Ledger(take book.movements, take book.charges, take book.closes)
+}
+
+// Other columns are ignored, so unlike csv.named_reader, this lets them share a heading.
+fn find_columns(headings: [Text]) -> Map<Column, Int> {
+  var positions = Map<Column, Int>()
+  for at, heading in headings {
+    column = Column.from_name(heading.trim().lower_ascii()) else continue
+    if positions.has(column) {
+      fail Mistake { line: 1, message: "two columns are named {column.name}" }
+    }
+
+    positions[column] = at
+  }
+
+  if not (positions.has(:date) and positions.has(:kind)) {
+    fail Mistake { line: 1, message: "expected a header, with the columns date and kind" }
+  }
+
+  positions
 }
 
 fn Parser.add_row(edit self, edit book: Rows) {
@@ -103,7 +124,10 @@ fn Parser.close(self, date: Date, earlier: [Close]) -> Close {
   Close { line: @reader.line, first_open }
 }
 
-fn Parser.cell(self, column: Column) -> Str { unicode.trim(@reader.get(column.name) else "") }
+fn Parser.cell(self, column: Column) -> Str {
+  at = @positions.get(column) else return ""
+  unicode.trim(@reader.row[at])
+}
 
 fn Parser.required(edit self, column: Column) -> Text {
   @used.push(column)
