@@ -41,3 +41,14 @@ test "a charge with nothing to spread it by is refused" {
 
   expect with_shipments("2026-02-01,charge,S2,,,1,,weight") fails Mistake { line: 5, .. }
 }
+
+test "a shipment that's credited in full by two notes costs nothing" {
+  book = ledger_of([
+    "2026-01-05,purchase,S1,tea,1,100,,",
+    "2026-01-05,purchase,S1,rice,1,100,,",
+    "2026-01-05,purchase,S1,salt,1,100,,",
+    "2026-01-06,charge,S1,,,-100,,value",
+    "2026-01-07,charge,S1,,,-200,,value",
+  ])
+  expect allocate(book.movements, book.charges).charges == [-100, -100, -100]
+}
