@@ -2,8 +2,9 @@
 import csv
 import ./drawn { Steps, draw, printed, report_of }
 import ./ledger { Mistake }
-import ./model { Month, Row, is_valid, show_month }
+import ./model { Cents, Month, Row, is_valid, show_month }
 import ./model_report
+import ./samples { ledger_of }
 import ./stock { Method }
 
 test "the printed tables agree with a plain model" (steps: Steps) {
@@ -91,6 +92,33 @@ test "a bill that misses a close costs the goods as if it had come on time" (
       }
     }
   }
+}
+
+// Lines are often alike here, so that their shares tie, and some are free.
+data Line { price: Small, weight: Small }
+type Small = Int where 0 <= it <= 3
+
+// Returns charges on S1 that come to `total`: these parts, and then the rest.
+fn in_parts(total: Money, parts: [Cents], basis: Str) -> List<Text> {
+  amounts = parts.map(cents => Money.units(cents))
+  (amounts + [total - amounts.sum()]).map(amount => "2026-02-01,charge,S1,,,{amount},,{basis}")
+}
+
+test "credits that cancel all that a shipment cost leave it at nothing, however they're split" (
+  others: List<Line>,
+  freight: List<Cents>,
+  adjustments: List<Cents>,
+) {
+  lines = [Line { price: 1, weight: 1 }] + others
+  purchases = List.filled_by(
+    lines.size,
+    at => "2026-01-05,purchase,S1,item{at},1,{lines[at].price},{lines[at].weight},",
+  )
+  rows = purchases
+    + in_parts(0, freight, "weight")
+    + in_parts(-Money(lines.sum(line => line.price)), adjustments, "value")
+  stock = printed(Report.of(ledger_of([rows.join("\n")])), :stock)
+  expect stock.size == lines.size and stock.all(cells => cells[2..] == ["0.00", "0.00"])
 }
 
 test "the printed tables add up, and agree with each other" (steps: Steps) {
