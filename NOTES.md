@@ -25,7 +25,7 @@ SPEC.md is silent on these. Each says what the program does until the owner deci
 - Spreading by value goes by the purchase price, without earlier charges.
 - A charge covers every purchase with its ref, including those entered after it and units that went back to the supplier.
 - A charge is refused if the ledger has no such shipment, if a weight that it needs is missing, or if the weights or values add up to zero. At a `close`, it waits for the goods unless one of its shipment's purchases is above that row and dated in a month that's then closed.
-- Credits may not bring a purchase's cost below zero.
+- Each charge is rounded by itself. If that would take one of a shipment's lines below zero, its charges are added up by basis and spread as one, on the first one's line. If a line is still below zero, the ledger is refused.
 - A customer's return comes back at the recalculated cost of its sale. Under oldest first it's then the newest stock.
 - A return to a supplier leaves at the current average, or under oldest first from what's left of its own shipment and then from the oldest stock.
 - Returns can't exceed what their sale or shipment had of that item. Rows with the same kind, ref and item count as one for that.

@@ -1,6 +1,6 @@
 // Spreads each charge over the purchases in its shipment.
 import ./decimals { Money }
-import ./ledger { Charge, Mistake, Movement }
+import ./ledger { Basis, Charge, Mistake, Movement }
 import ./shares { Rounding }
 
 pub data Allocation {
@@ -33,18 +33,124 @@ spec fn most_share(bill: Charge, movement: Movement, movements: [Movement]) -> I
   if whole > 0 { (bill.amount.units * stake(movement, bill)).ceil_div(whole) } else { 0 }
 }
 
-pub fn allocate(movements: [Movement], bills: [Charge]) -> Allocation {
-  claim if succeeds { result.charges.size == movements.size }
-  claim if succeeds { result.charges.sum() == bills.sum(charge => charge.amount) }
+// The least and the most that a movement may bear of some bills, in cents.
+spec fn least_of(bills: [Charge], movement: Movement, movements: [Movement]) -> Int {
+  bills.sum(bill => least_share(bill, movement, movements))
+}
 
-  // Each line bears its fair share of every bill, wherever in the ledger that bill stands.
+spec fn most_of(bills: [Charge], movement: Movement, movements: [Movement]) -> Int {
+  bills.sum(bill => most_share(bill, movement, movements))
+}
+
+// Whether the bills are spread in full, and each line bears its fair share of every one.
+spec fn is_spread_fairly(charges: [Money], bills: [Charge], movements: [Movement]) -> Bool {
+  charges.size == movements.size
+    and charges.sum() == bills.sum(bill => bill.amount)
+    and every at, movement in movements {
+      least_of(bills, movement, movements)
+        <= charges[at].units
+        <= most_of(bills, movement, movements)
+    }
+}
+
+pub fn allocate(movements: [Movement], bills: [Charge]) -> Allocation {
+  // This holds wherever in the ledger a bill stands.
+  claim if succeeds { is_spread_fairly(result.charges, bills, movements) }
+
+  // The roundings are those of the shares that are used.
   claim if succeeds {
-    every at, movement in movements {
-      bills.sum(bill => least_share(bill, movement, movements))
-        <= result.charges[at].units
-        <= bills.sum(bill => most_share(bill, movement, movements))
+    any spread_each(_, _) returned used { result == used }
+  }
+
+  // Each bill is rounded by itself, so their stray cents can take a line below zero where the
+  // credits don't. Such a shipment's bills are added up first.
+  separately = spread_each(movements, bills)
+  overdrawn = shipments_below_zero(movements, separately.charges)
+  if overdrawn.is_empty() { return separately }
+  spread_each(movements, combine(bills, overdrawn))
+}
+
+fn shipments_below_zero(movements: [Movement], charges: [Money]) -> Set<Text> {
+  var shipments = Set<Text>()
+  for at, movement in movements {
+    if movement.kind is :purchase(price, _) and price + charges[at] < 0 {
+      shipments.add(movement.ref)
     }
   }
+
+  shipments
+}
+
+// Adds each bill for one of these shipments to the first that has the same shipment and basis.
+fn combine(bills: [Charge], shipments: Set<Text>) -> List<Charge> {
+  claim result.sum(bill => bill.amount) == bills.sum(bill => bill.amount)
+  claim is_no_looser(result, bills)
+
+  var combined = List<Charge>(), positions = Map<(Text, Basis), Int>()
+  for done, bill in bills {
+    invariant is_no_looser(combined, bills[..done])
+    invariant every key, at in positions {
+      0 <= at < combined.size and (combined[at].shipment, combined[at].basis) == key
+    }
+
+    key = (bill.shipment, bill.basis)
+    if shipments.has(bill.shipment) and positions.get(key) is some(at) {
+      spec first = combined[at]
+      combined[at].amount += bill.amount
+      prove every movements: List<Movement> {
+        every movement: Movement { is_between(combined[at], first, bill, movement, movements) }
+      } by {
+        sum_is_between(combined[at], first, bill, movement, movements)
+      }
+    } else {
+      positions[key] = combined.size
+      combined.push(bill)
+    }
+  }
+
+  combined
+}
+
+// Whether a fair share of the combined bills is always a fair share of the separate ones.
+spec fn is_no_looser(combined: [Charge], bills: [Charge]) -> Bool {
+  every movements: List<Movement> {
+    every movement: Movement {
+      least_of(bills, movement, movements) <= least_of(combined, movement, movements)
+        and most_of(combined, movement, movements) <= most_of(bills, movement, movements)
+    }
+  }
+}
+
+spec fn is_between(sum: Charge, a: Charge, b: Charge, movement: Movement, all: [Movement]) -> Bool {
+  least_share(a, movement, all) + least_share(b, movement, all) <= least_share(sum, movement, all)
+    and most_share(sum, movement, all)
+      <= most_share(a, movement, all) + most_share(b, movement, all)
+}
+
+// Rounding a sum once does no worse than rounding both of its parts.
+proof fn sum_is_between(sum: Charge, a: Charge, b: Charge, movement: Movement, all: [Movement]) {
+  require sum.amount == a.amount + b.amount
+  require sum.shipment == a.shipment == b.shipment and sum.basis == a.basis == b.basis
+  claim is_between(sum, a, b, movement, all)
+
+  spec whole = all.sum(each => stake(each, sum))
+  spec part = stake(movement, sum)
+  prove all.sum(each => stake(each, a)) == whole and stake(movement, a) == part
+  prove all.sum(each => stake(each, b)) == whole and stake(movement, b) == part
+  prove sum.amount.units * part == a.amount.units * part + b.amount.units * part
+  if whole > 0 {
+    quotients_add(a.amount.units * part, b.amount.units * part, whole)
+  }
+}
+
+proof fn quotients_add(a: Int, b: Int, whole: Int) {
+  require whole > 0
+  claim a.floor_div(whole) + b.floor_div(whole) <= (a + b).floor_div(whole)
+  claim (a + b).ceil_div(whole) <= a.ceil_div(whole) + b.ceil_div(whole)
+}
+
+fn spread_each(movements: [Movement], bills: [Charge]) -> Allocation {
+  claim if succeeds { is_spread_fairly(result.charges, bills, movements) }
 
   // Every share that was rounded is reported.
   claim if succeeds { shares.lists_rounded(result.roundings, shares.spread_out()) }

@@ -52,3 +52,20 @@ test "a shipment that's credited in full by two notes costs nothing" {
   ])
   expect allocate(book.movements, book.charges).charges == [-100, -100, -100]
 }
+
+test "only a shipment with a line below zero has its charges added up, on the first one's line" {
+  book = ledger_of([
+    "2026-01-05,purchase,S1,sample,1,0,1,",
+    "2026-01-05,purchase,S1,tea,1,9,1,",
+    "2026-01-05,purchase,S2,rice,1,9,1,",
+    "2026-01-05,purchase,S2,salt,1,9,1,",
+    "2026-01-06,charge,S1,,,0.03,,weight",
+    "2026-01-06,charge,S1,,,-0.01,,weight\n2026-01-06,charge,S1,,,-0.01,,weight",
+    "2026-01-06,charge,S1,,,0.02,,weight",
+    "2026-01-06,charge,S1,,,-0.01,,weight\n2026-01-06,charge,S1,,,-0.01,,weight",
+    "2026-01-06,charge,S2,,,0.01,,weight\n2026-01-06,charge,S2,,,0.01,,weight",
+  ])
+  allocation = allocate(book.movements, book.charges)
+  expect allocation.charges == [0.01, 0, 0.02, 0]
+  expect allocation.roundings.map(rounding => rounding.line) == [6, 6, 12, 12, 13, 13]
+}

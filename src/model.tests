@@ -62,6 +62,7 @@ pub data Costing {
   rounded_costs: List<Rounded> = [],
 }
 
+data Bill { line: Int, ref: Ref, by_weight: Bool, cents: Int }
 data Batch { from: Ref?, units: Int, cents: Int }
 
 data Shelf {
@@ -94,19 +95,16 @@ pub fn is_valid(rows: [Row], is_average: Bool) -> Bool {
 pub fn costing(rows: [Row], through: Int, is_average: Bool) -> Costing? {
   var costed = Costing {}, borne = List.filled(rows.size, 0), shelves = [Shelf {}, Shelf {}]
   in_order = List.filled_by(rows.size, at => at).sorted_by(at => arrival(rows, at))
-  for bill_at, bill in rows {
-    :charge(by_weight, is_credit) = bill.kind else continue
-    if not has_arrived(bill.ref, rows, through) { continue }
-    sizes = rows.map(row => size_of(row, bill.ref, by_weight))
+  for bill in bills_in(rows, through) {
+    sizes = rows.map(row => size_of(row, bill.ref, bill.by_weight))
     if sizes.sum() == 0 { return none }
     for at in in_order {
-      sign = if is_credit { -1 } else { 1 }
-      cents = sign * share_of(bill.cents, sizes, at, rows)
+      cents = bill.borne_by(at, rows)
       borne[at] += cents
-      numerator = sign * bill.cents * sizes[at]
+      numerator = bill.cents * sizes[at]
       if numerator % sizes.sum() != 0 {
         costed.rounded_charges.push(Rounded {
-          line: bill_at + 2,
+          line: bill.line,
           item: rows[at].item,
           numerator,
           denominator: sizes.sum(),
@@ -149,6 +147,33 @@ pub fn costing(rows: [Row], through: Int, is_average: Bool) -> Costing? {
   }
 
   costed
+}
+
+// The charges that count by `through`. A shipment with a line that they'd take below zero has just
+// one of each basis.
+fn bills_in(rows: [Row], through: Int) -> List<Bill> {
+  var bills = List<Bill>()
+  for at, row in rows {
+    if row.kind is :charge(by_weight, is_credit) and has_arrived(row.ref, rows, through) {
+      cents = if is_credit { -row.cents } else { Int(row.cents) }
+      bills.push(Bill { line: at + 2, ref: row.ref, by_weight, cents })
+    }
+  }
+
+  below_zero = List.filled_by(rows.size, at => at).filter(at => {
+    rows[at].kind is :purchase(_) and rows[at].cents + bills.sum(b => b.borne_by(at, rows)) < 0
+  })
+
+  bills.filter_map(bill => {
+    if below_zero.all(at => rows[at].ref != bill.ref) { return bill }
+    alike = bills.filter(other => other.ref == bill.ref and other.by_weight == bill.by_weight)
+    if alike[0] == bill { Bill { ..bill, cents: alike.sum(other => other.cents) } } else { none }
+  })
+}
+
+fn Bill.borne_by(self, at: Int, rows: [Row]) -> Int {
+  sizes = rows.map(row => size_of(row, @ref, @by_weight))
+  @cents.sign() * share_of(@cents.abs(), sizes, at, rows)
 }
 
 // Returns what the row adds to purchases, and to the cost of goods sold.
