@@ -1,5 +1,6 @@
 #!/usr/bin/env python3
 """Checks that the built program's time grows in step with the ledger, and not with its square."""
+import itertools
 import os
 import resource
 import subprocess
@@ -17,6 +18,18 @@ def returned_to_suppliers(count):
         yield f"2026-01-02,supplier_return,S{n},tea,1,5,,"
 
 
+def every_kind(count, refs, items):
+    """Piles up each kind of row in turn, on `refs` shipments and sales of `items` items."""
+    goods = [f"R{n % refs},item{n % items}" for n in range(count)]
+    yield from (f"2026-01-01,purchase,{each},3,9,1," for each in goods)
+    yield from (f"2026-01-02,sale,{each},1,,," for each in goods)
+    yield from (f"2026-01-03,customer_return,{each},1,,," for each in goods)
+    yield from (f"2026-01-04,supplier_return,{each},2,5,," for each in reversed(goods))
+    yield "2026-01-31,close,,,,,,"
+    yield from (f"2026-02-01,charge,R{n},,,{3 * count // refs},,weight" for n in range(refs))
+    yield from (f"2026-02-02,sale,{each},1,,," for each in goods)
+
+
 def cpu_seconds(rows):
     with open("ledger.csv", "w") as ledger:
         print("date,kind,ref,item,quantity,amount,weight,basis", *rows, sep="\n", file=ledger)
@@ -26,10 +39,17 @@ def cpu_seconds(rows):
     return after.ru_utime - before.ru_utime
 
 
-def check_growth(name, rows_for):
+def grows_in_step(name, rows_for):
     small, large = cpu_seconds(rows_for(SMALL)), cpu_seconds(rows_for(LARGE))
     print(f"{name}: {small:.2f} s, then {large:.2f} s")
-    assert large <= MOST_GROWTH * small, f"{name}: {large / small:.0f} times as long"
+    return large <= MOST_GROWTH * small
 
 
-check_growth("returns to suppliers", returned_to_suppliers)
+in_step = [grows_in_step("returns to suppliers", returned_to_suppliers)]
+for refs, items in itertools.product(["one", "many"], repeat=2):
+    in_step.append(grows_in_step(
+        f"{refs} ref(s), {items} item(s)",
+        lambda count: every_kind(count, *(1 if how == "one" else count for how in [refs, items])),
+    ))
+
+assert all(in_step), f"{LARGE // SMALL} times the rows took over {MOST_GROWTH:.0f} times as long"
