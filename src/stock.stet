@@ -9,29 +9,29 @@ pub table Method | title: Str {
   average        | "moving average"
 }
 
-type Layer { shipment: Text?, lot: Lot }
-
 // Oldest-first keeps a layer for each receipt. Moving average pools them all in a single layer.
 pub type Stock {
   method: Method,
-  layers: List<Layer> = [],
+  layers: List<Lot> = [],
   oldest: Size = 0,  // the layers before this one are used up
+  // The positions of each shipment's layers, oldest first. A return drops those it finds used up.
+  shipments: Map<Text, Deque<Size>> = Map(),
 }
   // No units are left behind where nothing could take them out.
-  claim @oldest <= @layers.size and every at in 0..@oldest { @layers[at].lot.quantity == 0 }
+  claim @oldest <= @layers.size and every at in 0..@oldest { @layers[at].quantity == 0 }
 
 pub data Shortage { on_hand: Quantity }
 
 pub fn Stock.new(method: Method) -> Stock { Stock { method } }
 
-pub spec fn Stock.quantity(self) -> Quantity { @layers.sum(layer => layer.lot.quantity) }
-pub spec fn Stock.value(self) -> Money { @layers.sum(layer => layer.lot.value) }
+pub spec fn Stock.quantity(self) -> Quantity { @layers.sum(layer => layer.quantity) }
+pub spec fn Stock.value(self) -> Money { @layers.sum(layer => layer.value) }
 
 pub fn Stock.on_hand(self) -> Lot {
   claim result.quantity == @quantity() and result.value == @value()
 
   var total = Lot.empty()
-  for layer in @layers { total.add(layer.lot) }
+  for layer in @layers { total.add(layer) }
   total
 }
 
@@ -40,9 +40,13 @@ pub fn Stock.receive(edit self, lot: Lot, shipment: Str?) {
   claim @value() == old @value() + lot.value
 
   if @method is :average and @oldest < @layers.size {
-    @layers[@oldest].lot.add(lot)
+    @layers[@oldest].add(lot)
   } else {
-    @layers.push(Layer { shipment, lot })
+    if shipment is some(ref) {
+      @shipments.get_or_insert(ref, Deque()).push_back(@layers.size)
+    }
+
+    @layers.push(lot)
   }
 }
 
@@ -65,16 +69,15 @@ pub fn Stock.issue(
   claim if succeeds { worked_out == old worked_out + shares.prorated() }
 
   var taken = Lot.empty()
-  if preferred_shipment is some(shipment) {
-    for at in @oldest..@layers.size {
+  if preferred_shipment is some(shipment) and edit @shipments.get(shipment) is some(positions) {
+    while taken.quantity < quantity and positions.first() is some(at) {
       // Units and value only move from the layers to `taken`.
       invariant taken.quantity <= quantity and taken.quantity + @quantity() == old @quantity()
       invariant taken.value + @value() == old @value()
       invariant worked_out == old worked_out + shares.prorated()
 
-      if @layers[at].shipment == shipment {
-        @layers[at].fill(edit taken, quantity, edit worked_out)
-      }
+      fill(edit taken, quantity, edit @layers[at], edit worked_out)
+      if @layers[at].quantity == 0 { positions.pop_front() }
     }
   }
 
@@ -83,14 +86,14 @@ pub fn Stock.issue(
     invariant worked_out == old worked_out + shares.prorated()
 
     if @oldest == @layers.size { fail Shortage { on_hand: taken.quantity } }
-    @layers[@oldest].fill(edit taken, quantity, edit worked_out)
-    if @layers[@oldest].lot.quantity == 0 { @oldest += 1 }
+    fill(edit taken, quantity, edit @layers[@oldest], edit worked_out)
+    if @layers[@oldest].quantity == 0 { @oldest += 1 }
   }
 
   taken
 }
 
-// Moves units to `taken`, until it has as many as are wanted or this layer is used up.
-fn Layer.fill(edit self, edit taken: Lot, wanted: Quantity, edit worked_out: List<Share>) {
-  taken.add(@lot.split_off(min(wanted - taken.quantity, @lot.quantity), edit worked_out))
+// Moves units to `taken`, until it has as many as are wanted or the layer is used up.
+fn fill(edit taken: Lot, wanted: Quantity, edit layer: Lot, edit worked_out: List<Share>) {
+  taken.add(layer.split_off(min(wanted - taken.quantity, layer.quantity), edit worked_out))
 }
