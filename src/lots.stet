@@ -31,6 +31,17 @@ pub fn Lot.split_off(edit self, quantity: Quantity, edit worked_out: List<Share>
   claim if succeeds { result.value + @value == old @value }
   claim if succeeds { worked_out == old worked_out + shares.prorated() }
 
+  // The units take their share of the value to the nearest cent, and say so if it isn't exact.
+  claim if succeeds {
+    whole = (old @quantity).units
+    gap = result.value.units * whole - (old @value).units * quantity.units
+    -whole <= 2 * gap <= whole
+      and (gap == 0
+        or (worked_out.last() is some(share)
+          and share.amount == result.value
+          and share.unrounded is not none))
+  }
+
   if quantity == 0 { return Lot.empty() }
   if quantity == @quantity { return replace(edit self, Lot.empty()) }
   share = shares.prorate(@value, quantity.units, @quantity.units)
