@@ -39,6 +39,22 @@ pub spec fn counts_units(items: Map<Text, Item>, movements: [Movement]) -> Bool 
   }
 }
 
+// Whether each item and month has the purchases and charges of its own movements, and no others.
+spec fn places_costs(flows: Map<ItemMonth, Flow>, movements: [Movement], charges: [Money]) -> Bool {
+  opaque
+  every key: ItemMonth {
+    figure_in(flows, key, :purchases)
+        == movements.sum(movement => if belongs_to(movement, key) { movement.paid() } else { 0 })
+      and figure_in(flows, key, :charges)
+        == range_list(0, movements.size)
+          .sum(at => if belongs_to(movements[at], key) { charges.get(at) else 0 } else { 0 })
+  }
+}
+
+spec fn belongs_to(movement: Movement, key: ItemMonth) -> Bool {
+  movement.item == key.item and month_of(movement.date) == key.month
+}
+
 pub fn Replay.empty() -> Replay { Replay {} }
 
 // `charges` has what each movement bears.
@@ -58,6 +74,7 @@ pub fn Replay.of(movements: [Movement], charges: [Money], method: Method) -> Rep
     }
   }
 
+  claim if succeeds { places_costs(result.flows, movements, charges) }
   claim if succeeds { counts_units(result.items, movements) }
 
   // Every share that was rounded is reported.
@@ -69,6 +86,7 @@ pub fn Replay.of(movements: [Movement], charges: [Money], method: Method) -> Rep
     invariant flows.values().sum(f => f.charges) == charges[..at].sum()
     invariant flows.values().sum(f => f.stock) == items.values().sum(each => each.stock.value())
     invariant shares.lists_rounded(roundings, shares.prorated())
+    invariant places_costs(flows, movements[..at], charges)
     invariant counts_units(items, movements[..at])
     invariant every key, _ in flows {
       any done in movements { month_of(done.date) == key.month }
