@@ -41,7 +41,7 @@ The proofs start at the rows as they were read, and stop at the cells of the tab
 
 1. **Nothing is lost.** Purchases, less refunds, plus charges equal the cost of goods sold plus remaining stock, to the cent. Each entry in the books balances too, corrections included.
 2. **No units, no value.** An item has the units that came in less those that went out. With none left it has no value, and no item has a negative quantity or value.
-3. **Closed months stay closed.** For each item and month, all that's booked in the months up to a `close` comes to just what was worked out from the rows above that `close`, whatever is entered later. A row with a later line isn't among those, whatever its date. Every correction is booked in a month that a close left as the first open one. That two separate runs print a closed month alike is only tested, since it also rests on the CSV reader and on Python giving the same answers.
+3. **Closed months stay closed.** For each item and month, all that's booked in the months up to a `close` comes to just what was worked out from the rows above that `close`, whatever is entered later. A row with a later line isn't among those, whatever its date. Of the bills among them, just those count whose shipment has a purchase in the months being closed. Every correction is booked in a month that a close left as the first open one. That two separate runs print a closed month alike is only tested, since it also rests on the CSV reader and on Python giving the same answers.
 4. **A charge falls on its own shipment.** In the final costs, only that shipment's purchases bear it, by their weights or prices. Each purchase's price and share go to its own item, in the month of its date. That the shares are fair and add up is checked on every call, as below.
 5. **A late bill is costed like any other.** The final costs come from one replay of all the goods with all the bills, which is given none of the closes. For each item and month, the books with their corrections come to just that replay. That moving a bill in the file changes no final cost is only tested.
 6. **No rounding is dropped.** The `roundings` table has each rounded share of the final recalculation once, with its amount, and nothing else. Its method, line, item and unrounded digits are only tested, and so is the count in the full report.
@@ -53,7 +53,7 @@ The amounts in the other tables are proved to be those in the books. Each month'
 **Only tested,** besides the above:
 - reading the CSV, accepting every valid ledger, and refusing the others
 - which units each method takes, what they cost, and what a return comes back at
-- which bills count at a close, and the item and month that a sale's cost goes to
+- the item and month that a sale's cost goes to
 - which way half a cent goes, and which lines get a charge's spare cents
 - the stock table's list of items and their printed quantities, the headings, the layout as text or CSV, and the exit codes
 

@@ -1,7 +1,7 @@
 // The books under one costing method. They're replayed at each close with what was known then, and
 // once more with the whole ledger. Only what differs from the replay before is booked.
 import time { YearMonth }
-import ./charges { allocate, purchases_by_shipment }
+import ./charges { allocate, is_in, purchases_by_shipment }
 import ./decimals { Money }
 import ./flows { Figure, Flow }
 import ./ledger { Close, Ledger, Mistake, month_of }
@@ -193,10 +193,22 @@ proof fn journal_balances(journal: [Entry]) {
 
 // Replays the months that are being closed. It's given only the rows above the close.
 fn replay_at(close: Close, known: Ledger, method: Method) -> Replay {
-  claim before Replay.of(movements, _, used) {
-    used == method
-      and movements
-        == known.movements.filter(movement => month_of(movement.date) < close.first_open)
+  spec closed = known.movements.filter(movement => month_of(movement.date) < close.first_open)
+  claim before Replay.of(movements, _, used) { used == method and movements == closed }
+
+  // Every bill counts once any of its goods have arrived, and is spread over all that are known.
+  claim before allocate(movements, counted) {
+    movements == known.movements
+      and counted
+        == known.charges.filter(bill => closed.any(movement => is_in(movement, bill.shipment)))
+  }
+
+  claim if succeeds {
+    any allocate(_, _) returned spread {
+      any Replay.of(_, borne, _) returned replay {
+        borne.is_prefix_of(spread.charges) and identical(result, replay)
+      }
+    }
   }
 
   claim if succeeds {

@@ -8,7 +8,7 @@ pub data Allocation {
   roundings: List<Rounding>,
 }
 
-spec fn is_in(movement: Movement, shipment: Str) -> Bool {
+pub spec fn is_in(movement: Movement, shipment: Str) -> Bool {
   movement.kind is :purchase(_, _) and movement.ref == shipment
 }
 
@@ -176,6 +176,10 @@ spec fn positions_of(shipment: Str, movements: [Movement], end: Int) -> [Int] {
 pub fn purchases_by_shipment(movements: [Movement]) -> Map<Text, List<Int>> {
   claim every shipment, purchases in result {
     purchases == positions_of(shipment, movements, movements.size)
+  }
+
+  claim every shipment: Text {
+    result.has(shipment) == movements.any(movement => is_in(movement, shipment))
   }
 
   var shipments = Map<Text, List<Int>>()
