@@ -3,12 +3,14 @@
 ## Open questions
 SPEC.md is silent on these. Each says what the program does until the owner decides.
 
-- **How does the program know what a closed month was booked at?** The ledger has a `close` row for it, and the rows above that are what was known then. Nothing is saved between runs, so editing or sorting the rows above a `close` rewrites history unnoticed.
-- **Which month does a charge belong to?** The month in which its goods arrived, whatever the bill's own date. If that month is closed, the charge is a correction.
+- **How does the program know what a closed month was booked at?** The ledger has a `close` row for it, and the rows above that are what was known then. Nothing is saved between runs, so editing or sorting the rows above a `close` rewrites history unnoticed. The alternative is to record the booked figures at each close, and refuse a ledger that no longer gives them.
+- **Which month does a charge belong to?** The month in which its goods arrived, whatever the bill's own date. If that month is closed, the charge is a correction. The alternative is to book it in the bill's own month.
 - **Does "returns" include returns to suppliers?** Yes. The refund is taken off purchases. Any gap between it and the units' cost, such as freight that isn't refunded, is cost of goods sold, since the spec's equation has no other place for it.
-- **May stock go below zero?** No. Units that aren't there have no cost, so the ledger is refused.
-- **Should a closed month's own roundings stay listed?** They don't. The roundings are those of the final recalculation, and not of closed months as they were first booked. If January booked a third of 10.00 as 3.33, and a late bill makes that an exact 4.00, January still shows 3.33 but no rounding is listed.
-- **How much of the arithmetic is Python's?** Every share of an amount, which is all that can round. Stet reads, adds and subtracts whole cents.
+- **At what cost does a return to a supplier leave the moving average?** At the current average. Buy one unit for 1.00 and one for 99.00, and send the second back for 99.00: the first is then valued at 50.00, and the cost of goods sold is -49.00. The alternative is to take it out at its own shipment's cost, as far as the stock's value allows.
+- **May one credit note cancel both a shipment and its freight?** Not always. A credit has one basis, so if the freight went by weight and the credit goes by value, a light, dear line can fall below zero, and the ledger is refused. Enter it as two credits. The alternative is a third basis, the cost with charges.
+- **May stock go below zero?** No. Units that aren't there have no cost, so the ledger is refused. The alternative is to cost them from the next purchase.
+- **Should a closed month's own roundings stay listed?** They don't. The roundings are those of the final recalculation, and not of closed months as they were first booked. If January booked a third of 10.00 as 3.33, and a late bill makes that an exact 4.00, January still shows 3.33 but no rounding is listed. The alternative is to list each close's roundings too, marked with that close.
+- **How much of the arithmetic is Python's?** Every share of an amount, which is all that can round. Stet reads, adds and subtracts whole cents. The alternative is to do those in Python too, where rule 1 couldn't be proved.
 
 ## Rules that must always hold
 1. Purchases and charges equal the cost of goods sold plus remaining stock, to the cent, under both methods.
@@ -16,7 +18,7 @@ SPEC.md is silent on these. Each says what the program does until the owner deci
 3. A closed month's figures never change. Corrections to it appear in the first open month.
 4. A charge is spread in full, and each line of its shipment bears its fair share, to within a cent.
 5. A late bill ends up costing the goods, sold or not, just as if it had come on time.
-6. Every amount that had to be rounded is reported.
+6. Every amount that had to be rounded in the final recalculation is reported.
 
 ## Other rules
 - Movements are costed in date order, and in the file's order within a day.

@@ -40,7 +40,7 @@ On our test machine, 108,000 rows with 36 closes take 6 s and 180 MB, and a mill
 The proofs start at the rows as they were read, and stop at the cells of the tables. They hold under both methods, for every ledger that gets a report. The numbers are those of the rules in [NOTES.md](NOTES.md).
 
 1. **Nothing is lost.** Purchases, less refunds, plus charges equal the cost of goods sold plus remaining stock, to the cent. Each entry in the books balances too, corrections included.
-2. **No units, no value.** An item has the units that came in less those that went out. With none left it has no value, and no item has a negative quantity or value.
+2. **No units, no value.** An item has the units that came in less those that went out. With none left it has no value, and no item has a negative quantity or value. Units that leave a receipt, or the average's pool, take their share of its value to the nearest cent.
 3. **Closed months stay closed.** For each item and month, all that's booked in the months up to a `close` comes to just what was worked out from the rows above that `close`, whatever is entered later. A row with a later line isn't among those, whatever its date. Of the bills among them, just those count whose shipment has a purchase in the months being closed. Every correction is booked in a month that a close left as the first open one. That two separate runs print a closed month alike is only tested, since it also rests on the CSV reader and on Python giving the same answers.
 4. **A charge falls on its own shipment.** In the final costs, only that shipment's purchases bear it, by their weights or prices. Each purchase's price and share go to its own item, in the month of its date. That the shares are fair and add up is checked on every call, as below.
 5. **A late bill is costed like any other.** The final costs come from one replay of all the goods with all the bills, which is given none of the closes. For each item and month, the books with their corrections come to just that replay. That moving a bill in the file changes no final cost is only tested.
@@ -52,9 +52,9 @@ The amounts in the other tables are proved to be those in the books. Each month'
 
 **Only tested,** besides the above:
 - reading the CSV, accepting every valid ledger, and refusing the others
-- which units each method takes, what they cost, and what a return comes back at
+- which units each method takes, and what a return comes back at
 - the item and month that a sale's cost goes to
 - which way half a cent goes, and which lines get a charge's spare cents
 - the stock table's list of items and their printed quantities, the headings, the layout as text or CSV, and the exit codes
 
-For generated ledgers, every cell of every table is compared with an independent model, in src/model.tests. Other tests in src/report.tests add rows below a close, move a bill across one, and add up the printed tables. test/large.py runs the built program on three years of trade.
+For generated ledgers, every cell of every table is compared with an independent model, in src/model.tests. Other tests in src/report.tests add rows below a close, move a bill across one, and add up the printed tables. test/large.py runs the built program on three years of trade, and test/growth.py checks that its time grows in step with each kind of row.
