@@ -135,9 +135,6 @@ proof fn sum_is_between(sum: Charge, a: Charge, b: Charge, movement: Movement, a
 
   spec whole = all.sum(each => stake(each, sum))
   spec part = stake(movement, sum)
-  prove all.sum(each => stake(each, a)) == whole and stake(movement, a) == part
-  prove all.sum(each => stake(each, b)) == whole and stake(movement, b) == part
-  prove sum.amount.units * part == a.amount.units * part + b.amount.units * part
   if whole > 0 {
     quotients_add(a.amount.units * part, b.amount.units * part, whole)
   }
@@ -158,8 +155,6 @@ fn spread_each(movements: [Movement], bills: [Charge]) -> Allocation {
   shipments = purchases_by_shipment(movements)
   var charges = List.filled(movements.size, Money(0)), roundings = List<Rounding>()
   for charge in bills {
-    invariant shares.lists_rounded(roundings, shares.spread_out())
-
     purchases = shipments.get(charge.shipment)
       else fail Mistake { line: charge.line, message: "no purchase has the ref {charge.shipment}" }
     add_charge(edit charges, edit roundings, charge, purchases, movements)

@@ -71,9 +71,13 @@ pub fn Stock.issue(
   var taken = Lot.empty()
   if preferred_shipment is some(shipment) and edit @shipments.get(shipment) is some(positions) {
     while taken.quantity < quantity and positions.first() is some(at) {
-      // Units and value only move from the layers to `taken`.
+      // Units only move from the layers to `taken`.
       invariant taken.quantity <= quantity and taken.quantity + @quantity() == old @quantity()
+
+      // So does value.
       invariant taken.value + @value() == old @value()
+
+      // No share that Python gave is left out.
       invariant worked_out == old worked_out + shares.prorated()
 
       fill(edit taken, quantity, edit @layers[at], edit worked_out)
