@@ -4,13 +4,7 @@
 SPEC.md is silent on these. Each says what the program does until the owner decides.
 
 - **How does the program know what a closed month was booked at?** The ledger has a `close` row for it, and the rows above that are what was known then. Nothing is saved between runs, so editing or sorting the rows above a `close` rewrites history unnoticed. The alternative is to record the booked figures at each close, and refuse a ledger that no longer gives them.
-- **Which month does a charge belong to?** The month in which its goods arrived, whatever the bill's own date. If that month is closed, the charge is a correction. The alternative is to book it in the bill's own month.
-- **Does "returns" include returns to suppliers?** Yes. The refund is taken off purchases. Any gap between it and the units' cost, such as freight that isn't refunded, is cost of goods sold, since the spec's equation has no other place for it.
-- **At what cost does a return to a supplier leave the moving average?** At the current average. Buy one unit for 1.00 and one for 99.00, and send the second back for 99.00: the first is then valued at 50.00, and the cost of goods sold is -49.00. The alternative is to take it out at its own shipment's cost, as far as the stock's value allows.
-- **May one credit note cancel both a shipment and its freight?** Not always. A credit has one basis, so if the freight went by weight and the credit goes by value, a light, dear line can fall below zero, and the ledger is refused. Enter it as two credits. The alternative is a third basis, the cost with charges.
-- **May stock go below zero?** No. Units that aren't there have no cost, so the ledger is refused. The alternative is to cost them from the next purchase.
 - **Should a closed month's own roundings stay listed?** They don't. The roundings are those of the final recalculation, and not of closed months as they were first booked. If January booked a third of 10.00 as 3.33, and a late bill makes that an exact 4.00, January still shows 3.33 but no rounding is listed. The alternative is to list each close's roundings too, marked with that close.
-- **How much of the arithmetic is Python's?** Every share of an amount, which is all that can round. Stet reads, adds and subtracts whole cents. The alternative is to do those in Python too, where rule 1 couldn't be proved.
 
 ## Rules that must always hold
 1. Purchases and charges equal the cost of goods sold plus remaining stock, to the cent, under both methods.
@@ -23,16 +17,22 @@ SPEC.md is silent on these. Each says what the program does until the owner deci
 ## Other rules
 - Movements are costed in date order, and in the file's order within a day.
 - Half a cent rounds up. The units that stay keep the rest of the value, so the last ones out take all that's left.
+- A charge belongs to the month in which its goods arrived, whatever the bill's own date.
 - A charge's spare cents go to the largest remainders. A tie goes to the purchase that arrived first.
 - Spreading by value goes by the purchase price, without earlier charges.
 - A charge covers every purchase with its ref, including those entered after it and units that went back to the supplier.
 - A charge is refused if the ledger has no such shipment, if a weight that it needs is missing, or if the weights or values add up to zero. At a `close`, it waits for the goods unless one of its shipment's purchases is above that row and dated in a month that's then closed.
 - Each charge is rounded by itself. If that would take one of a shipment's lines below zero, its charges are added up by basis and spread as one, on the first one's line. If a line is still below zero, the ledger is refused.
+- A credit has one basis, so cancelling goods by value and their freight by weight takes two credits.
+- Stock can't go below zero. A ledger that takes it there is refused.
 - A customer's return comes back at the recalculated cost of its sale. Under oldest first it's then the newest stock.
 - A return to a supplier leaves at the current average, or under oldest first from what's left of its own shipment and then from the oldest stock.
+- A supplier's refund is taken off purchases. What it doesn't refund of the units' cost, such as freight, is cost of goods sold.
 - Returns can't exceed what their sale or shipment had of that item. Rows with the same kind, ref and item count as one for that.
 - Any row dated in a closed month and entered below its `close` is a correction, as a late charge is.
 - The rows above a `close` have to be possible on their own, for the months that it closes.
 - The months table leaves out months in which nothing was booked.
+- Python works out just the shares, which are all that can round. Stet reads, adds and subtracts whole cents.
+- CSV output has no byte-order mark.
 - Items and refs are compared exactly, apart from the spaces around them. There's one currency.
 - Ignoring signs, a ledger's amounts may add up to 10^16, and its quantities and its weights to 10^15 each, so that no total can overflow.

@@ -25,6 +25,8 @@ It's a UTF-8 CSV file with a header. Columns may come in any order, and others, 
 
 Amounts have up to two decimal places, and quantities and weights three. Enter opening stock as a purchase.
 
+Under moving average, a return to a supplier leaves at the current average, which **can give a negative cost of goods sold.** Buy one unit for 1.00 and one for 99.00, and send the second back for 99.00: the first is then valued at 50.00, and the cost of goods sold is -49.00.
+
 To close a month and all before it, add a `close` row dated that month's last day. The rows above it are what was known at the close, so **add new rows at the bottom, whatever their dates, and never sort the file.**
 
 ## The tables

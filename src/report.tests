@@ -173,3 +173,13 @@ test "the text has the same headings and cells as the CSV" (steps: Steps) {
     }
   }
 }
+
+test "a return to a supplier can make the moving average's cost of goods sold negative" {
+  valued = Report.of(ledger_of([
+    "2026-01-05,purchase,S1,tea,1,1,,",
+    "2026-01-06,purchase,S2,tea,1,99,,",
+    "2026-01-07,supplier_return,S2,tea,1,99,,",
+  ]))
+  expect printed(valued, :totals).map(cells => cells[3..].join(" "))
+    == ["0.00 1.00", "-49.00 50.00"]
+}
