@@ -1,7 +1,7 @@
 // These tests run the real main, and the real Python, on a simulated machine.
 import server/scenarios { CommandResult, run_command, start_command, write_file }
 import ./decimals { Decimals }
-import ./samples { csv_of }
+import ./samples { booked_csv_of, csv_of }
 
 const example: Str = embed "../example/ledger.csv"
 const example_report: Str = embed "../example/report.txt"
@@ -53,6 +53,22 @@ test "a ledger that's wrong or missing gives no report" with scenarios {
 
     expect run_command("x")
       == CommandResult { exit_code: 2, stderr: "stockcost: \"x\": no such file or folder\n" }
+  })
+}
+
+test "sorting a late bill above a close that recorded its figures gives no report" with scenarios {
+  with_tool(() => {
+    write_file("sorted", booked_csv_of([
+      "2026-01-05,purchase,S1,tea,3,10.00,,,,,",
+      "2026-01-20,sale,I1,tea,1,,,,,,",
+      "2026-01-28,charge,S1,,,2.00,,value,,,",
+      "2026-01-31,close,,,,,,,oldest first,3.33,6.67",
+    ]))
+    expect run_command("sorted{each("", " --table stock --csv")}") == CommandResult {
+      exit_code: 1,
+      stderr: "stockcost: line 5: under oldest first, this close recorded COGS 3.33 and stock 6.67,"
+        + " but the ledger now gives COGS 4.00 and stock 8.00\n",
+    }
   })
 }
 

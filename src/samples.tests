@@ -8,3 +8,9 @@ pub fn csv_of(rows: [Str]) -> Text {
 }
 
 pub fn ledger_of(rows: [Str]) -> Ledger { ledger_csv.parse(csv_of(rows)) }
+
+// The same, with the columns in which a close records what was booked.
+pub fn booked_csv_of(rows: [Str]) -> Text {
+  columns = "date,kind,ref,item,quantity,amount,weight,basis"
+  "{columns},booked_method,booked_cogs,booked_stock\n{rows.join("\n")}\n"
+}
