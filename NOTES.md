@@ -3,7 +3,6 @@
 ## Open questions
 SPEC.md is silent on these. Each says what the program does until the owner decides.
 
-- **How does the program know what a closed month was booked at?** The ledger has a `close` row for it, and the rows above that are what was known then. Nothing is saved between runs, so editing or sorting the rows above a `close` rewrites history unnoticed. The alternative is to record the booked figures at each close, and refuse a ledger that no longer gives them.
 - **Should a closed month's own roundings stay listed?** They don't. The roundings are those of the final recalculation, and not of closed months as they were first booked. If January booked a third of 10.00 as 3.33, and a late bill makes that an exact 4.00, January still shows 3.33 but no rounding is listed. The alternative is to list each close's roundings too, marked with that close.
 
 ## Rules that must always hold
@@ -13,6 +12,7 @@ SPEC.md is silent on these. Each says what the program does until the owner deci
 4. A charge is spread in full, and each line of its shipment bears its fair share, to within a cent.
 5. A late bill ends up costing the goods, sold or not, just as if it had come on time.
 6. Every amount that had to be rounded in the final recalculation is reported.
+7. No report is printed that disagrees with a figure recorded on a `close`.
 
 ## Other rules
 - Movements are costed in date order, and in the file's order within a day.
@@ -31,8 +31,9 @@ SPEC.md is silent on these. Each says what the program does until the owner deci
 - Returns can't exceed what their sale or shipment had of that item. Rows with the same kind, ref and item count as one for that.
 - Any row dated in a closed month and entered below its `close` is a correction, as a late charge is.
 - The rows above a `close` have to be possible on their own, for the months that it closes.
+- A `close`'s booked figures are compared once the ledger has no other mistake.
 - The months table leaves out months in which nothing was booked.
 - Python works out just the shares, which are all that can round. Stet reads, adds and subtracts whole cents.
 - CSV output has no byte-order mark.
 - Items and refs are compared exactly, apart from the spaces around them. There's one currency.
-- Ignoring signs, a ledger's amounts may add up to 10^16, and its quantities and its weights to 10^15 each, so that no total can overflow.
+- Ignoring signs, a ledger's amounts may add up to 10^16, and its quantities and its weights to 10^15 each, so that no total can overflow. Booked figures don't count toward that.

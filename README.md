@@ -29,6 +29,31 @@ Under moving average, a return to a supplier leaves at the current average, whic
 
 To close a month and all before it, add a `close` row dated that month's last day. The rows above it are what was known at the close, so **add new rows at the bottom, whatever their dates, and never sort the file.**
 
+## At a month's end
+A `close` can record what you booked, in three optional columns. If the ledger ever stops giving those figures, as when sorting lifts a late bill above the `close`, there's no report. The message names the first such `close`, with the recorded figures and the present ones.
+
+1. Add the `close` row, with the three cells empty, and run `tmp/main ledger.csv --table months`.
+2. In `booked_method`, write the method that you book by: `oldest first` or `moving average`.
+3. In `booked_cogs`, write that method's COGS plus its COGS correction, added up over the months that this row newly closes. It may be negative.
+4. In `booked_stock`, write its Closing for the last of those months. If that month has no row, take the latest before it, or 0 if there's none.
+
+Fill in all three or none, and leave them empty on other kinds of row. They never change a figure. Here February's 4.67 is its own 4.00, and a correction of 0.67 to January:
+
+    date,kind,ref,item,quantity,amount,weight,basis,booked_method,booked_cogs,booked_stock
+    2026-01-05,purchase,S1,tea,3,10.00,,,,,
+    2026-01-20,sale,I1,tea,1,,,,,,
+    2026-01-31,close,,,,,,,oldest first,3.33,6.67
+    2026-01-28,charge,S1,,,2.00,,value,,,
+    2026-02-10,sale,I2,tea,1,,,,,,
+    2026-02-28,close,,,,,,,oldest first,4.67,4.00
+
+Only those two totals are compared, so **these edits can go unnoticed:**
+- one that leaves both the same, such as moving cost between items, between purchases and charges, between COGS and its correction, or between months that one row closes
+- one to a quantity, a ref or a date that changes neither total, and several whose effects cancel
+- one that changes only the other method's figures
+- one to the open months, or to months whose `close` has no figures
+- deleting the last `close`, emptying a `close`'s three cells, or changing them to match
+
 ## The tables
 - `stock`: each item's closing quantity, and its value under both methods.
 - `totals`: purchases (less refunds) and charges, beside the cost of goods sold and the closing stock.
@@ -47,6 +72,7 @@ The proofs start at the rows as they were read, and stop at the cells of the tab
 4. **A charge falls on its own shipment.** In the final costs, only that shipment's purchases bear it, by their weights or prices. Each purchase's price and share go to its own item, in the month of its date. That the shares are fair and add up is checked on every call, as below.
 5. **A late bill is costed like any other.** The final costs come from one replay of all the goods with all the bills, which is given none of the closes. For each item and month, the books with their corrections come to just that replay. That moving a bill in the file changes no final cost is only tested.
 6. **No rounding is dropped.** The `roundings` table has each rounded share of the final recalculation once, with its amount, and nothing else. Its method, line, item and unrounded digits are only tested, and so is the count in the full report.
+7. **What a close recorded still holds.** There's no report whose months table disagrees with a `close`'s booked figures. That check only refuses a ledger over a `close` that differs, and names the first. The figures in its message are only tested, and so is that the booked cells change no table.
 
 The amounts in the other tables are proved to be those in the books. Each month's row adds up, and opens where the one before it closed. Its late costs and its COGS correction are the sums of the `corrections` rows that are booked in it. The items' values add up to the closing stock in `totals`.
 
@@ -59,4 +85,4 @@ The amounts in the other tables are proved to be those in the books. Each month'
 - which way half a cent goes, and which lines get a charge's spare cents
 - the stock table's list of items and their printed quantities, the headings, the layout as text or CSV, and the exit codes
 
-For generated ledgers, every cell of every table is compared with an independent model, in src/model.tests. Other tests in src/report.tests add rows below a close, move a bill across one, and add up the printed tables. test/large.py runs the built program on three years of trade, and test/growth.py checks that its time grows in step with each kind of row.
+For generated ledgers, every cell of every table is compared with an independent model, in src/model.tests. Other tests in src/report.tests add rows below a close, move a bill across one, and add up the printed tables. src/closes.tests sorts and edits ledgers whose closes have figures. test/large.py runs the built program on three years of trade, and test/growth.py checks that its time grows in step with each kind of row.

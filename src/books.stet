@@ -4,10 +4,9 @@ import time { YearMonth }
 import ./charges { allocate, is_in, purchases_by_shipment }
 import ./decimals { Money }
 import ./flows { Figure, Flow }
-import ./ledger { Close, Ledger, Mistake, month_of }
+import ./ledger { Close, Ledger, Method, Mistake, month_of }
 import ./replay { ItemMonth, Replay, counts_units, figure_in }
 import ./shares { Rounding }
-import ./stock { Method }
 
 // A flow that belongs to `month`. If that was closed, it's booked in another, as a correction.
 pub data Entry { booked_in: YearMonth, month: YearMonth, item: Text, flow: Flow }

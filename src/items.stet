@@ -1,10 +1,10 @@
 // What each kind of movement does to the cost of one item.
 import ./decimals { Money, Share }
 import ./flows { Flow }
-import ./ledger { Mistake, Movement, Quantity }
+import ./ledger { Method, Mistake, Movement, Quantity }
 import ./lots { Lot }
 import ./shares
-import ./stock { Method, Shortage, Stock }
+import ./stock { Shortage, Stock }
 
 pub type Item {
   pub readonly stock: Stock,

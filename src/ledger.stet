@@ -7,6 +7,11 @@ pub type Quantity = Decimal(3)
 pub type Weight = Decimal(3)
 pub type Basis = weight | value
 
+pub table Method | title: Str {
+  fifo           | "oldest first"
+  average        | "moving average"
+}
+
 // Units of one item that came in or went out. `ref` names their shipment or their sale.
 pub data Movement { line: Int, date: Date, ref: Text, item: Text, quantity: Quantity, kind: Kind }
   where quantity > 0
@@ -37,7 +42,11 @@ pub spec fn Movement.quantity_in(self) -> Quantity {
 pub data Charge { line: Int, shipment: Text, amount: Money, basis: Basis }
 
 // Closes every month before `first_open`.
-pub data Close { line: Int, first_open: YearMonth }
+pub data Close { line: Int, first_open: YearMonth, booked: Booked? }
+
+// The cost of goods sold that was booked in the months that a close newly closes, corrections
+// included, and the stock at the end of them.
+pub data Booked { method: Method, cogs: Money, stock: Money }
 
 pub type Ledger {
   pub readonly movements: List<Movement>,

@@ -4,10 +4,22 @@ import time { Date }
 import unicode
 import ./decimals { Money }
 import ./ledger {
-  Basis, Charge, Close, Kind, Ledger, Mistake, Movement, Quantity, Weight, are_in_order, month_of,
+  Basis, Booked, Charge, Close, Kind, Ledger, Method, Mistake, Movement, Quantity, Weight,
+  are_in_order, month_of,
 }
 
-type Column = date | kind | ref | item | quantity | amount | weight | basis
+type Column =
+  | date
+  | kind
+  | ref
+  | item
+  | quantity
+  | amount
+  | weight
+  | basis
+  | booked_method
+  | booked_cogs
+  | booked_stock
 
 // What a column's numbers may add up to, in its smallest unit and ignoring signs. No figure in the
 // books is more than a few times its column's total, so this keeps them all inside an Int.
@@ -110,7 +122,7 @@ fn Parser.charge(edit self) -> Charge {
   Charge { line: @reader.line, shipment, amount, basis }
 }
 
-fn Parser.close(self, date: Date, earlier: [Close]) -> Close {
+fn Parser.close(edit self, date: Date, earlier: [Close]) -> Close {
   month = month_of(date)
   if date != month.last_day() {
     fail @mistake("a close must be dated the last day of the month that it closes")
@@ -121,7 +133,20 @@ fn Parser.close(self, date: Date, earlier: [Close]) -> Close {
     fail @mistake("{month} was already closed on line {last.line}")
   }
 
-  Close { line: @reader.line, first_open }
+  Close { line: @reader.line, first_open, booked: @booked() }
+}
+
+fn Parser.booked(edit self) -> Booked? {
+  if [Column.booked_method, :booked_cogs, :booked_stock].all(column => @cell(column).is_empty()) {
+    return none
+  }
+
+  title = @required(:booked_method)
+  method = Method.all.first_where(each => each.title == title)
+    else fail @mistake("booked_method must be oldest first or moving average")
+
+  // These are only compared, so they have no total to keep in range.
+  Booked { method, cogs: @decimal<Money>(:booked_cogs), stock: @decimal<Money>(:booked_stock) }
 }
 
 fn Parser.cell(self, column: Column) -> Str {
@@ -136,9 +161,14 @@ fn Parser.required(edit self, column: Column) -> Text {
   cell
 }
 
-fn Parser.number<D: Decimal>(edit self, column: Column) -> D {
-  number = D.read(@required(column))
+fn Parser.decimal<D: Decimal>(edit self, column: Column) -> D {
+  D.read(@required(column))
     else fail @mistake("{column.name} must be a number with at most {D.places} decimal places")
+}
+
+// Reads a number that the books will add up.
+fn Parser.number<D: Decimal>(edit self, column: Column) -> D {
+  number = @decimal<D>(column)
   total = i128(number.units).abs() + (@totals.get(column) else 0)
   if total > max_column_total {
     fail @mistake("the {column.name} column is too large to add up")

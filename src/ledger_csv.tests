@@ -1,4 +1,4 @@
-import ./samples { ledger_of }
+import ./samples { booked_csv_of, ledger_of }
 
 test "each kind of row is read" {
   book = ledger_of([
@@ -60,7 +60,7 @@ test "other columns change nothing, whatever their headings, cells and places" (
 
 test "a column that's read can't be there twice" {
   name = each(Column.all).name
-  expect parse("{every_column[0]},{each(name, " {name.upper_ascii()}")}\n") fails Mistake {
+  expect parse("{booked_csv_of([]).trim()},{each(name, " {name.upper_ascii()}")}\n") fails Mistake {
     line: 1,
     ..,
   }
@@ -93,6 +93,46 @@ test "a bad row is refused, with its line" {
   expect ledger_of(["2026-01-31,close,,,,,,", row]) fails Mistake { line: 3, message: said }
     and said == message
 }
+
+test "a close may record what was booked" {
+  book = parse(booked_csv_of([
+    "2026-01-31,close,,,,,,,oldest first,3.33,6.67",
+    "2026-02-28,close,,,,,,,,, ",
+    "2026-03-31,close,,,,,,, moving average ,-49,0",
+  ]))
+  expect book.closes.map(close => close.booked) == [
+    some(Booked { method: :fifo, cogs: 3.33, stock: 6.67 }),
+    none,
+    some(Booked { method: :average, cogs: -49, stock: 0 }),
+  ]
+}
+
+const badly_booked: [(Str, Str)] = [
+  ("close,,,,,,,oldest first,,6.67", "booked_cogs is missing"),
+  ("close,,,,,,,oldest first,3.33,", "booked_stock is missing"),
+  ("close,,,,,,,oldest first,,", "booked_cogs is missing"),
+  ("close,,,,,,,,3.33,6.67", "booked_method is missing"),
+  ("close,,,,,,,,3.33,", "booked_method is missing"),
+  ("close,,,,,,,,,6.67", "booked_method is missing"),
+  ("close,,,,,,,fifo,3.33,6.67", "booked_method must be oldest first or moving average"),
+  (
+    "close,,,,,,,oldest first,3.333,0",
+    "booked_cogs must be a number with at most 2 decimal places",
+  ),
+  ("sale,I,tea,1,,,,oldest first,3.33,6.67", "booked_method must be empty for a sale"),
+  ("charge,S,,,1,,value,,0,", "booked_cogs must be empty for a charge"),
+  ("purchase,S,tea,1,1,,,,,0", "booked_stock must be empty for a purchase"),
+]
+
+test "the booked cells are all filled or all empty, and only a close has them" {
+  (row, message) = badly_booked[each(0..badly_booked.size)]
+  expect parse(booked_csv_of(["2026-01-31,{row}"])) fails Mistake { line: 2, message: said }
+    and said == message
+}
+
+expect parse(
+  "date,kind,booked_method,booked_cogs\n2026-01-31,close,oldest first,0\n"
+) fails Mistake { line: 2, message: "booked_stock is missing" }
 
 expect parse("") fails Mistake { line: 1, .. }
 expect ledger_of(["2026-01-01,gift,,,,,,"]) fails Mistake { line: 2, .. }

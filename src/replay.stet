@@ -4,9 +4,8 @@ import time { YearMonth }
 import ./decimals { Money, Share }
 import ./flows { Figure, Flow }
 import ./items { Item }
-import ./ledger { Movement, Quantity, month_of }
+import ./ledger { Method, Movement, Quantity, month_of }
 import ./shares { Rounding }
-import ./stock { Method }
 
 pub data ItemMonth { month: YearMonth, item: Text }
 

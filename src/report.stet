@@ -1,13 +1,13 @@
 // What the accountant gets: the books under both methods, as tables.
 import ./answer_cache { AnswerCache }
 import ./books { Books, Entry }
+import ./closes { check_booked, still_holds }
 import ./decimals { Decimals, Money }
 import ./flows { Flow }
 import ./items { Item }
-import ./ledger { Ledger, show_quantity }
+import ./ledger { Ledger, Method, show_quantity }
 import ./months { Statement, corrections, statements }
 import ./shares { Rounding }
-import ./stock { Method }
 import ./tables { Table }
 
 pub type Section = stock | totals | months | corrections | roundings
@@ -28,8 +28,18 @@ pub fn Report.of(book: Ledger) -> Report {
       and any Books.of(given, _) returned kept { given == book and identical(result.average, kept) }
   }
 
+  // There's no report whose months table disagrees with a figure that a close recorded.
+  claim if succeeds {
+    every at in 0..book.closes.size {
+      still_holds(book.closes, at, statements(result.fifo), statements(result.average))
+    }
+  }
+
   with Decimals = AnswerCache() {
-    Report { fifo: Books.of(book, :fifo), average: Books.of(book, :average) }
+    fifo = Books.of(book, :fifo)
+    average = Books.of(book, :average)
+    check_booked(book.closes, statements(fifo), statements(average))
+    Report { fifo, average }
   }
 }
 

@@ -1,11 +1,10 @@
 // What has to be true of every report. Each test reads the printed tables of generated ledgers.
 import csv
 import ./drawn { Steps, draw, printed, report_of }
-import ./ledger { Mistake }
+import ./ledger { Method, Mistake }
 import ./model { Cents, Month, Row, is_valid, show_month }
 import ./model_report
 import ./samples { ledger_of }
-import ./stock { Method }
 
 test "the printed tables agree with a plain model" (steps: Steps) {
   set_time_limit(120s)

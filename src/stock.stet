@@ -1,13 +1,8 @@
 // The units of one item that are on hand, under one costing method.
 import ./decimals { Money, Share }
-import ./ledger { Quantity }
+import ./ledger { Method, Quantity }
 import ./lots { Lot }
 import ./shares
-
-pub table Method | title: Str {
-  fifo           | "oldest first"
-  average        | "moving average"
-}
 
 // Oldest-first keeps a layer for each receipt. Moving average pools them all in a single layer.
 pub type Stock {
