@@ -82,17 +82,21 @@ test "a wrong answer from Python gives no report" with scenarios {
   })
 }
 
-// NOTES.md asks the owner whether January's 3.33 should still be listed.
-test "a closed month's rounding is listed until a late bill replaces it" {
+test "a closed month's rounding stays listed when a late bill replaces it" {
   january = [
-    "2026-01-05,purchase,S1,tea,3,10,,", "2026-01-06,sale,I1,tea,1,,,", "2026-01-31,close,,,,,,",
+    "2026-01-05,purchase,S1,tea,3,10,,", "2026-01-20,sale,I1,tea,1,,,", "2026-01-31,close,,,,,,",
   ].join("\n")
   at_close = Report.of(ledger_csv.parse(csv_of([january])))
-  expect at_close.table(:roundings).rows.map(cells => cells[4]) == ["3.33", "3.33"]
+  expect at_close.table(:roundings).rows.map(cells => cells[cells.size - 1]) == ["3.33", "3.33"]
 
-  later = Report.of(ledger_csv.parse(csv_of([january, "2026-02-01,charge,S1,,,2,,value"])))
+  later = Report.of(ledger_csv.parse(csv_of([january, "2026-01-28,charge,S1,,,2,,value"])))
   expect later.table(:months).rows[0][7] == "3.33"
-  expect later.table(:roundings).rows.is_empty()
+  expect later.summary().contains("Rounded amounts: 2 (")
+  expect later.table(:roundings).as_csv().lines() == [
+    "Method,Item,As of,Line,Unrounded,Rounded",
+    "oldest first,tea,2026-01,3,3.333333...,3.33",
+    "moving average,tea,2026-01,3,3.333333...,3.33",
+  ]
 }
 
 test "the largest numbers that a ledger may hold are valued to the cent" {
