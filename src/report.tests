@@ -2,7 +2,7 @@
 import csv
 import ./drawn { Steps, draw, printed, report_of }
 import ./ledger { Method, Mistake }
-import ./model { Cents, Month, Row, is_valid, show_month }
+import ./model { Cents, Measure, Month, Row, is_valid, show_month }
 import ./model_report
 import ./samples { ledger_of }
 
@@ -42,6 +42,30 @@ test "whatever rows are added at the bottom, a closed month stays as it was" (st
     last = show_month(close.month.number)
     expect booked_through(valued, last) == booked_through(final, last)
   }
+}
+
+// Each rounding's method, item, line and amounts.
+fn listed_roundings(valued: Report) -> List<List<Text>> {
+  printed(valued, :roundings).map(cells => cells[..2] + cells.last_items(3))
+}
+
+test "the roundings that were listed when a month was closed stay listed" (
+  steps: Steps,
+  later: List<Row>,
+  closed: Month,
+) {
+  set_time_limit(120s)
+  var rows = draw(steps, _ => {}).filter(row => row.month.number <= closed.number)
+  rows.push(Row { month: closed, ref: :a, item: :tea, units: Measure { count: 1 }, kind: :close })
+  if not is_valid(rows, false) { return }
+
+  at_close = listed_roundings(report_of(rows))
+  for row in later.first_items(10) {
+    if is_valid(rows + [row], false) { rows.push(row) }
+  }
+
+  still_listed = listed_roundings(report_of(rows))
+  for rounding in at_close { expect still_listed.has(rounding) }
 }
 
 fn money(cell: Str) -> Money { Money.read(cell) else panic("{cell} isn't an amount") }
