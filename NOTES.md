@@ -1,9 +1,7 @@
 # Notes
 
 ## Open questions
-SPEC.md is silent on these. Each says what the program does until the owner decides.
-
-- **Should a closed month's own roundings stay listed?** They don't. The roundings are those of the final recalculation, and not of closed months as they were first booked. If January booked a third of 10.00 as 3.33, and a late bill makes that an exact 4.00, January still shows 3.33 but no rounding is listed. The alternative is to list each close's roundings too, marked with that close.
+None.
 
 ## Rules that must always hold
 1. Purchases and charges equal the cost of goods sold plus remaining stock, to the cent, under both methods.
@@ -11,7 +9,7 @@ SPEC.md is silent on these. Each says what the program does until the owner deci
 3. A closed month's figures never change. Corrections to it appear in the first open month.
 4. A charge is spread in full, and each line of its shipment bears its fair share, to within a cent.
 5. A late bill ends up costing the goods, sold or not, just as if it had come on time.
-6. Every amount that had to be rounded in the final recalculation is reported.
+6. Every rounding behind a printed figure is listed, in closed months too.
 7. No report is printed that disagrees with a figure recorded on a `close`.
 
 ## Other rules
@@ -32,6 +30,7 @@ SPEC.md is silent on these. Each says what the program does until the owner deci
 - Any row dated in a closed month and entered below its `close` is a correction, as a late charge is.
 - The rows above a `close` have to be possible on their own, for the months that it closes.
 - A `close`'s booked figures are compared once the ledger has no other mistake.
+- A close's roundings include a charge's shares for purchases that are above it but dated in an open month. Two alike in one close are both listed.
 - The months table leaves out months in which nothing was booked.
 - Python works out just the shares, which are all that can round. Stet reads, adds and subtracts whole cents.
 - CSV output has no byte-order mark.

@@ -40,11 +40,19 @@ spec fn is_booked_properly(entry: Entry, closes: [Close]) -> Bool {
       and any close in closes { close.first_open == entry.booked_in })
 }
 
+// The roundings that were made in working out a close, of charges and of sales and returns. It
+// leaves out those that the final replay or an earlier close made too, which is most of them.
+pub data CloseRoundings { month: YearMonth, charges: List<Rounding>, costs: List<Rounding> }
+
+// A close's replay, and the roundings of the charges that went into it.
+data Reckoning { replay: Replay, charge_roundings: List<Rounding> }
+
 pub type Books {
   pub readonly method: Method,
   pub readonly journal: List<Entry> = [],
   pub readonly latest: Replay,
   pub readonly charge_roundings: List<Rounding>,
+  pub readonly close_roundings: List<CloseRoundings> = [],
   pub readonly first_open: YearMonth? = none,  // none until a month is closed
 }
   // With its corrections, the journal comes to just what the latest replay does.
@@ -90,8 +98,14 @@ pub fn Books.of(book: Ledger, method: Method) -> Books {
   // What's booked in the months that it closed is that replay, whatever came after it.
   claim if succeeds {
     every replay_at(close, _, _) returned then {
-      come_to(booked_before(result.journal, close.first_open), then.flows)
+      come_to(booked_before(result.journal, close.first_open), then.replay.flows)
     }
+  }
+
+  // Every rounding behind those months is kept too.
+  claim if succeeds {
+    result.close_roundings.size == book.closes.size
+      and result.keeps_close_roundings(result.latest.roundings)
   }
 
   // A correction is booked in a month that a close left as the first open one.
@@ -105,13 +119,14 @@ pub fn Books.of(book: Ledger, method: Method) -> Books {
   allocation = allocate(book.movements, book.charges)
   current = Replay.of(book.movements, allocation.charges, method)
   var books = Books { method, latest: Replay.empty(), charge_roundings: allocation.roundings }
-  books.post_closes(book)
+  books.post_closes(book, current.roundings)
   books.post(current)
   proof journal_balances(books.journal)
   books
 }
 
-fn Books.post_closes(edit self, book: Ledger) {
+fn Books.post_closes(edit self, book: Ledger, final_costs: [Rounding]) {
+  proved require @close_roundings.is_empty()
   proved require @journal.is_empty() and @latest.flows.is_empty() and @first_open is none
   claim @method == old @method and @charge_roundings == old @charge_roundings
   claim if succeeds {
@@ -120,19 +135,36 @@ fn Books.post_closes(edit self, book: Ledger) {
 
   claim if succeeds { @keeps_each_close() }
   claim if succeeds {
+    @close_roundings.size == book.closes.size and @keeps_close_roundings(final_costs)
+  }
+
+  claim if succeeds {
     every entry in @journal { is_booked_properly(entry, book.closes) }
   }
 
   claim if succeeds { @first_open == book.closes.last()?.first_open }
 
+  if book.closes.is_empty() { return }  // The sets can be large.
+  var listed_charges = Set.of(@charge_roundings), listed_costs = Set.of(final_costs)
   for at, close in book.closes {
     invariant @first_open == book.closes[..at].last()?.first_open
     invariant every done in book.closes[..at] { replay_at(close: done) returned _ }
     invariant every entry in @journal { is_booked_properly(entry, book.closes) }
     invariant @has_only_closed_months()
     invariant @keeps_each_close()
+    invariant @close_roundings.size == at and @keeps_close_roundings(final_costs)
+    invariant every rounding: Rounding {
+      listed_charges.has(rounding) == @lists_charge(rounding)
+        and listed_costs.has(rounding) == @lists_cost(rounding, final_costs)
+    }
 
-    replay = replay_at(close, book.above(close.line), @method)
+    Reckoning { replay, charge_roundings } = replay_at(close, book.above(close.line), @method)
+    @close_roundings.push(CloseRoundings {
+      month: close.month(),
+      charges: not_yet_listed(charge_roundings, edit listed_charges),
+      costs: not_yet_listed(replay.roundings, edit listed_costs),
+    })
+
     spec before = self
     @close(replay, close.first_open)
     prove every month: YearMonth {
@@ -144,11 +176,47 @@ fn Books.post_closes(edit self, book: Ledger) {
   }
 }
 
+// Returns the roundings that aren't in `listed`, with any repeats, and adds them to it.
+fn not_yet_listed(roundings: [Rounding], edit listed: Set<Rounding>) -> List<Rounding> {
+  claim result == roundings.filter(rounding => not (old listed).has(rounding))
+  claim every rounding: Rounding {
+    listed.has(rounding) == ((old listed).has(rounding) or result.has(rounding))
+  }
+
+  unlisted = roundings.filter(rounding => not listed.has(rounding))
+  listed.extend(unlisted)
+  unlisted
+}
+
+// Whether each rounding of each close so far is among the final ones, or is kept for some close,
+// and what's kept for a close was made in working it out.
+spec fn Books.keeps_close_roundings(self, final_costs: [Rounding]) -> Bool {
+  (every replay_at(_, _, _) returned then {
+    (every rounding in then.charge_roundings { @lists_charge(rounding) })
+      and every rounding in then.replay.roundings { @lists_cost(rounding, final_costs) }
+  })
+    and every kept in @close_roundings {
+      any replay_at(close, _, _) returned then {
+        kept.month.plus_months(1) == close.first_open
+          and (every rounding in kept.charges { then.charge_roundings.has(rounding) })
+          and every rounding in kept.costs { then.replay.roundings.has(rounding) }
+      }
+    }
+}
+
+spec fn Books.lists_charge(self, rounding: Rounding) -> Bool {
+  @charge_roundings.has(rounding) or any kept in @close_roundings { kept.charges.has(rounding) }
+}
+
+spec fn Books.lists_cost(self, rounding: Rounding, final_costs: [Rounding]) -> Bool {
+  final_costs.has(rounding) or any kept in @close_roundings { kept.costs.has(rounding) }
+}
+
 // Whether the months of each close so far are still closed, and come to just its replay.
 spec fn Books.keeps_each_close(self) -> Bool {
   every replay_at(close, _, _) returned then {
     @is_closed_before(close.first_open)
-      and come_to(booked_before(@journal, close.first_open), then.flows)
+      and come_to(booked_before(@journal, close.first_open), then.replay.flows)
   }
 }
 
@@ -191,7 +259,7 @@ proof fn journal_balances(journal: [Entry]) {
 }
 
 // Replays the months that are being closed. It's given only the rows above the close.
-fn replay_at(close: Close, known: Ledger, method: Method) -> Replay {
+fn replay_at(close: Close, known: Ledger, method: Method) -> Reckoning {
   spec closed = known.movements.filter(movement => month_of(movement.date) < close.first_open)
   claim before Replay.of(movements, _, used) { used == method and movements == closed }
 
@@ -205,13 +273,15 @@ fn replay_at(close: Close, known: Ledger, method: Method) -> Replay {
   claim if succeeds {
     any allocate(_, _) returned spread {
       any Replay.of(_, borne, _) returned replay {
-        borne.is_prefix_of(spread.charges) and identical(result, replay)
+        borne.is_prefix_of(spread.charges)
+          and identical(result.replay, replay)
+          and result.charge_roundings == spread.roundings
       }
     }
   }
 
   claim if succeeds {
-    every key, _ in result.flows { key.month < close.first_open }
+    every key, _ in result.replay.flows { key.month < close.first_open }
   }
 
   count = known.movements.partition_point(movement => month_of(movement.date) < close.first_open)
@@ -219,11 +289,11 @@ fn replay_at(close: Close, known: Ledger, method: Method) -> Replay {
 
   // A bill waits for its goods, if none of them had arrived in these months.
   bills = known.charges.filter(charge => shipments.has(charge.shipment))
-  Replay.of(
-    known.movements[..count],
-    allocate(known.movements, bills).charges[..count],
-    method,
-  ) catch Mistake(e) {
+  {
+    allocation = allocate(known.movements, bills)
+    replay = Replay.of(known.movements[..count], allocation.charges[..count], method)
+    Reckoning { replay, charge_roundings: allocation.roundings }
+  } catch Mistake(e) {
     fail Mistake {
       ..e,
       message: "{e.message}, going by the rows above the close on line {close.line}",

@@ -44,6 +44,10 @@ pub data Charge { line: Int, shipment: Text, amount: Money, basis: Basis }
 // Closes every month before `first_open`.
 pub data Close { line: Int, first_open: YearMonth, booked: Booked? }
 
+pub fn Close.month(self) -> YearMonth {
+  @first_open.plus_months(-1) else panic("a close is dated in the month before")
+}
+
 // The cost of goods sold that was booked in the months that a close newly closes, corrections
 // included, and the stock at the end of them.
 pub data Booked { method: Method, cogs: Money, stock: Money }

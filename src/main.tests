@@ -19,14 +19,14 @@ test "the example gives its report" with scenarios {
 test "every rounding in the example is listed" with scenarios {
   with_tool(() => {
     expect run_command("in --table roundings --csv").stdout.lines() == [
-      "Method,Item,Line,Unrounded,Rounded",
-      "both,coffee,8,66.666666...,66.67",
-      "both,tea,8,33.333333...,33.33",
-      "oldest first,coffee,5,533.335,533.34",
-      "oldest first,coffee,9,53.334,53.33",
-      "moving average,coffee,5,572.223333...,572.22",
-      "moving average,coffee,9,57.222,57.22",
-      "moving average,coffee,10,114.444761...,114.44",
+      "Method,Item,As of,Line,Unrounded,Rounded",
+      "both,coffee,final,8,66.666666...,66.67",
+      "both,tea,final,8,33.333333...,33.33",
+      "oldest first,coffee,final,5,533.335,533.34",
+      "oldest first,coffee,final,9,53.334,53.33",
+      "moving average,coffee,final,5,572.223333...,572.22",
+      "moving average,coffee,final,9,57.222,57.22",
+      "moving average,coffee,final,10,114.444761...,114.44",
     ]
   })
 }

@@ -109,8 +109,26 @@ pub fn correction_rows(rows: [Row]) -> List<List<Text>> {
 }
 
 pub fn rounding_rows(rows: [Row]) -> List<List<Text>> {
-  fifo = costing(rows, end_of_time, false) else panic("the ledger is valid")
-  average = costing(rows, end_of_time, true) else panic("the ledger is valid")
+  var earlier = roundings_in(rows, end_of_time)
+  var lines = earlier.map(cells => marked(cells, "final"))
+  for at, row in rows {
+    if row.kind is not :close { continue }
+    made = roundings_in(rows[..at], row.month.number)
+    for cells in made {
+      if not earlier.has(cells) { lines.push(marked(cells, show_month(row.month.number))) }
+    }
+
+    earlier.append(made)
+  }
+
+  lines
+}
+
+fn marked(cells: [Text], as_of: Text) -> List<Text> { cells[..2] + [as_of] + cells[2..] }
+
+fn roundings_in(rows: [Row], through: Int) -> List<List<Text>> {
+  fifo = costing(rows, through, false) else panic("the ledger is valid")
+  average = costing(rows, through, true) else panic("the ledger is valid")
   fifo.rounded_charges.map(share => rounding_line("both", share))
     + fifo.rounded_costs.map(share => rounding_line("oldest first", share))
     + average.rounded_costs.map(share => rounding_line("moving average", share))

@@ -14,6 +14,7 @@ pub type Section = stock | totals | months | corrections | roundings
 
 pub type Report { fifo: Books, average: Books }
   claim @fifo.method is :fifo and @average.method is :average
+  claim @fifo.close_roundings.size == @average.close_roundings.size
 
   // The stock table has one quantity for both methods.
   claim @fifo.latest.items.keys() == @average.latest.items.keys()
@@ -50,7 +51,11 @@ pub fn Report.summary(self) -> Text {
     if section is not :roundings { text.add("{@table(section).as_text()}\n") }
   }
 
-  count = @fifo.charge_roundings.size + @fifo.latest.roundings.size + @average.latest.roundings.size
+  count = @fifo.charge_roundings.size
+    + @fifo.latest.roundings.size
+    + @average.latest.roundings.size
+    + @fifo.close_roundings.sum(close => close.charges.size + close.costs.size)
+    + @average.close_roundings.sum(close => close.costs.size)
   "{text}Rounded amounts: {count} (--table roundings lists them)\n"
 }
 
@@ -82,10 +87,7 @@ pub fn Report.table(self, section: Section) -> Table {
   }
 
   claim if section is :roundings {
-    shows_roundings(
-      result.rows,
-      @fifo.charge_roundings + @fifo.latest.roundings + @average.latest.roundings,
-    )
+    shows_roundings(result.rows, @roundings_through(@fifo.close_roundings.size))
   }
 
   match section {
@@ -117,11 +119,9 @@ pub fn Report.table(self, section: Section) -> Table {
     }
     :roundings => Table {
       title: "Rounded amounts",
-      labels: ["Method", "Item"],
+      labels: ["Method", "Item", "As of"],
       figures: ["Line", "Unrounded", "Rounded"],
-      rows: rounding_rows("both", @fifo.charge_roundings)
-        + rounding_rows(@fifo.method.title, @fifo.latest.roundings)
-        + rounding_rows(@average.method.title, @average.latest.roundings),
+      rows: @rounding_rows(),
     }
   }
 }
@@ -213,10 +213,38 @@ fn correction_row(method: Str, entry: Entry) -> List<Text> {
   row([method, "{entry.booked_in}", "{entry.month}", entry.item], figures_of(entry.flow))
 }
 
-fn rounding_rows(method: Str, roundings: [Rounding]) -> List<List<Text>> {
+fn Report.rounding_rows(self) -> List<List<Text>> {
+  claim shows_roundings(result, @roundings_through(@fifo.close_roundings.size))
+
+  var rows =
+    rows_as_of("final", @fifo.charge_roundings, @fifo.latest.roundings, @average.latest.roundings)
+  for at, close in @fifo.close_roundings {
+    invariant shows_roundings(rows, @roundings_through(at))
+
+    average = @average.close_roundings[at]
+    rows.append(rows_as_of("{close.month}", close.charges, close.costs, average.costs))
+  }
+
+  rows
+}
+
+fn rows_as_of(
+  as_of: Str,
+  charges: [Rounding],
+  fifo: [Rounding],
+  average: [Rounding],
+) -> List<List<Text>> {
+  claim shows_roundings(result, charges + fifo + average)
+
+  rounding_rows("both", as_of, charges)
+    + rounding_rows(Method.fifo.title, as_of, fifo)
+    + rounding_rows(Method.average.title, as_of, average)
+}
+
+fn rounding_rows(method: Str, as_of: Str, roundings: [Rounding]) -> List<List<Text>> {
   claim shows_roundings(result, roundings)
 
-  roundings.map(each => [method, each.item, "{each.line}", each.unrounded, "{each.amount}"])
+  roundings.map(each => [method, each.item, as_of, "{each.line}", each.unrounded, "{each.amount}"])
 }
 
 fn total(entries: [Entry]) -> Flow {
@@ -313,14 +341,25 @@ spec fn shows_correction(cells: [Text], entry: Entry) -> Bool {
     and shows(cells[7], entry.flow.stock)
 }
 
+// The final roundings, and then those of the first `count` closes.
+spec fn Report.roundings_through(self, count: Int) -> [Rounding] {
+  if count > 0
+      and @fifo.close_roundings.get(count - 1) is some(fifo)
+      and @average.close_roundings.get(count - 1) is some(average) {
+    @roundings_through(count - 1) + (fifo.charges + fifo.costs + average.costs)
+  } else {
+    @fifo.charge_roundings + @fifo.latest.roundings + @average.latest.roundings
+  }
+}
+
 spec fn shows_roundings(rows: [List<Text>], all: [Rounding]) -> Bool {
   rows.size == all.size and every at, rounding in all { shows_rounding(rows[at], rounding) }
 }
 
 spec fn shows_rounding(cells: [Text], rounding: Rounding) -> Bool {
-  cells.size == 5
+  cells.size == 6
     and cells[1] == rounding.item
-    and cells[2].to_int() == rounding.line
-    and cells[3] == rounding.unrounded
-    and shows(cells[4], rounding.amount)
+    and cells[3].to_int() == rounding.line
+    and cells[4] == rounding.unrounded
+    and shows(cells[5], rounding.amount)
 }

@@ -68,6 +68,47 @@ test "the roundings that were listed when a month was closed stay listed" (
   for rounding in at_close { expect still_listed.has(rounding) }
 }
 
+fn rounding_lines(rows: [Str]) -> List<Text> {
+  printed(Report.of(ledger_of(rows)), :roundings).map(cells => cells.join(","))
+}
+
+test "a close's rounding is left out if it's a final one, or an earlier close's" {
+  expect rounding_lines([
+    "2026-01-05,purchase,S1,tea,3,10.00,,",
+    "2026-01-06,purchase,S2,rice,3,20.00,,",
+    "2026-01-20,sale,I1,tea,1,,,",
+    "2026-01-20,sale,I1,rice,1,,,",
+    "2026-01-31,close,,,,,,",
+    "2026-02-10,sale,I2,tea,1,,,",
+    "2026-02-28,close,,,,,,",
+    "2026-03-02,charge,S1,,,2.00,,value",
+  ])
+    == [
+      "oldest first,rice,final,5,6.666666...,6.67",
+      "moving average,rice,final,5,6.666666...,6.67",
+      "oldest first,tea,2026-01,4,3.333333...,3.33",
+      "moving average,tea,2026-01,4,3.333333...,3.33",
+      "oldest first,tea,2026-02,7,3.335,3.34",
+      "moving average,tea,2026-02,7,3.335,3.34",
+    ]
+}
+
+test "a close lists all of a charge's rounded shares, even two alike or one for an open month" {
+  expect rounding_lines([
+    "2026-12-05,purchase,S1,tea,1,1,,",
+    "2026-12-05,purchase,S1,tea,1,1,,",
+    "2027-01-05,purchase,S1,rice,1,1,,",
+    "2026-12-06,charge,S1,,,2,,value",
+    "2026-12-31,close,,,,,,",
+    "2027-01-06,purchase,S1,salt,1,1,,",
+  ])
+    == [
+      "both,tea,2026-12,5,0.666666...,0.67",
+      "both,tea,2026-12,5,0.666666...,0.67",
+      "both,rice,2026-12,5,0.666666...,0.66",
+    ]
+}
+
 fn money(cell: Str) -> Money { Money.read(cell) else panic("{cell} isn't an amount") }
 
 fn column_sum(rows: [List<Text>], column: Int) -> Money { rows.sum(cells => money(cells[column])) }
@@ -84,8 +125,9 @@ fn corrected(valued: Report, method: Str, month: Str) -> List<Money> {
 }
 
 // Moving a row changes the lines of the others, and the order of the list.
-fn roundings_without_lines(valued: Report) -> List<List<Text>> {
-  printed(valued, :roundings).map(cells => cells[..2] + cells[3..]).sorted()
+fn final_roundings_without_lines(valued: Report) -> List<List<Text>> {
+  final = printed(valued, :roundings).filter(cells => cells[2] == "final")
+  final.map(cells => cells[..2] + cells[4..]).sorted()
 }
 
 test "a bill that misses a close costs the goods as if it had come on time" (
@@ -108,7 +150,7 @@ test "a bill that misses a close costs the goods as if it had come on time" (
   for other in [on_time, never_closed] {
     expect printed(late, :stock) == printed(other, :stock)
     expect printed(late, :totals) == printed(other, :totals)
-    expect roundings_without_lines(late) == roundings_without_lines(other)
+    expect final_roundings_without_lines(late) == final_roundings_without_lines(other)
     for method in Method.all {
       for month in Month.all.map(month => show_month(month.number)) {
         expect corrected(late, method.title, month) == corrected(other, method.title, month)
