@@ -186,6 +186,21 @@ test "credits that cancel all that a shipment cost leave it at nothing, however 
   expect stock.size == lines.size and stock.all(cells => cells[2..] == ["0.00", "0.00"])
 }
 
+test "a bill waits at a close if only a free sample has come, and the rest bears it" {
+  valued = Report.of(ledger_of([
+    "2026-01-05,purchase,S1,sample,1,0.00,,",
+    "2026-01-06,charge,S1,,,30.00,,value",
+    "2026-01-31,close,,,,,,",
+    "2026-02-03,purchase,S1,tea,10,100.00,,",
+  ]))
+  expect printed(valued, :months).map(cells => cells.join(",")) == [
+    "oldest first,2026-01,closed,0.00,0.00,0.00,0.00,0.00,0.00,0.00",
+    "oldest first,2026-02,open,0.00,100.00,30.00,0.00,0.00,0.00,130.00",
+    "moving average,2026-01,closed,0.00,0.00,0.00,0.00,0.00,0.00,0.00",
+    "moving average,2026-02,open,0.00,100.00,30.00,0.00,0.00,0.00,130.00",
+  ]
+}
+
 test "the printed tables add up, and agree with each other" (steps: Steps) {
   set_time_limit(120s)
   valued = report_of(draw(steps, _ => {}))
