@@ -1,7 +1,7 @@
 // What has to be true of every report. Each test reads the printed tables of generated ledgers.
 import csv
 import ./drawn { Steps, draw, printed, report_of }
-import ./ledger { Method, Mistake }
+import ./ledger { Basis, Method, Mistake }
 import ./model { Cents, Measure, Month, Row, is_valid, show_month }
 import ./model_report
 import ./samples { ledger_of }
@@ -199,6 +199,54 @@ test "a bill waits at a close if only a free sample has come, and the rest bears
     "moving average,2026-01,closed,0.00,0.00,0.00,0.00,0.00,0.00,0.00",
     "moving average,2026-02,open,0.00,100.00,30.00,0.00,0.00,0.00,130.00",
   ]
+}
+
+// A line of one shipment, which may be free or weigh nothing.
+data Delivery { is_free: Bool, is_weightless: Bool, in_january: Bool, is_above_close: Bool }
+
+fn Delivery.can_bear(self, basis: Basis) -> Bool {
+  if basis is :value { not @is_free } else { not @is_weightless }
+}
+
+fn delivery_row(line: Delivery) -> Text {
+  month = if line.in_january { "01" } else { "02" }
+  price = if line.is_free { 0 } else { 5 }
+  weight = if line.is_weightless { 0 } else { 2 }
+  "2026-{month}-05,purchase,S1,tea,1,{price},{weight},"
+}
+
+test "a close books the bills that it can spread, and leaves the others for later" (
+  deliveries: List<Delivery>,
+  bills: [(Basis, Cents); 2],
+) {
+  lines = deliveries.first_items(4)
+  above = lines.filter(line => line.is_above_close)
+  rows = above.map(delivery_row)
+    + bills.map(((basis, cents)) => "2026-01-06,charge,S1,,,{Money.units(cents)},,{basis.name}")
+    + ["2026-01-31,close,,,,,,"]
+    + lines.filter(line => not line.is_above_close).map(delivery_row)
+  book = ledger_of([rows.join("\n")])
+  if not bills.all(((basis, _)) => lines.any(line => line.can_bear(basis))) {
+    expect Report.of(book) fails Mistake { message, .. } and not message.contains("close")
+    return
+  }
+
+  // January bears the part of each bill that falls on the goods that it knew of, to a cent a line.
+  valued = Report.of(book)
+  january = printed(valued, :months).filter(cells => cells[..2] == ["oldest first", "2026-01"])
+  var least = 0, most = 0
+  for (basis, cents) in bills {
+    bearers = above.filter(line => line.can_bear(basis))
+    for line in bearers {
+      if line.in_january {
+        least += cents / bearers.size
+        most += Int(cents).ceil_div(bearers.size)
+      }
+    }
+  }
+
+  expect least <= column_sum(january, 5).units <= most
+  expect money(printed(valued, :totals)[0][2]).units == bills.sum(((_, cents)) => Int(cents))
 }
 
 test "the printed tables add up, and agree with each other" (steps: Steps) {
