@@ -19,7 +19,8 @@ None.
 - A charge's spare cents go to the largest remainders. A tie goes to the purchase that arrived first.
 - Spreading by value goes by the purchase price, without earlier charges.
 - A charge covers every purchase with its ref, including those entered after it and units that went back to the supplier.
-- A charge is refused if the ledger has no such shipment, if a weight that it needs is missing, or if the weights or values add up to zero. At a `close`, it waits for the goods unless one of its shipment's purchases is above that row and dated in a month that's then closed.
+- A charge is refused if the ledger has no such shipment, if a weight that it needs is missing, or if the weights or values add up to zero in the whole ledger.
+- At a `close`, a charge waits unless one of its shipment's purchases is above that row and dated in a month that's then closed. It also waits if the weights or values that it needs add up to zero above that row.
 - Each charge is rounded by itself. If that would take one of a shipment's lines below zero, its charges are added up by basis and spread as one, on the first one's line. If a line is still below zero, the ledger is refused.
 - A credit has one basis, so cancelling goods by value and their freight by weight takes two credits.
 - Stock can't go below zero. A ledger that takes it there is refused.

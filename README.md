@@ -68,7 +68,7 @@ The proofs start at the rows as they were read, and stop at the cells of the tab
 
 1. **Nothing is lost.** Purchases, less refunds, plus charges equal the cost of goods sold plus remaining stock, to the cent. Each entry in the books balances too, corrections included.
 2. **No units, no value.** An item has the units that came in less those that went out. With none left it has no value, and no item has a negative quantity or value. Units that leave a receipt, or the average's pool, take their share of its value to the nearest cent.
-3. **Closed months stay closed.** For each item and month, all that's booked in the months up to a `close` comes to just what was worked out from the rows above that `close`, whatever is entered later. A row with a later line isn't among those, whatever its date. Of the bills among them, just those count whose shipment has a purchase in the months being closed. Every correction is booked in a month that a close left as the first open one. That two separate runs print a closed month alike is only tested, since it also rests on the CSV reader and on Python giving the same answers.
+3. **Closed months stay closed.** For each item and month, all that's booked in the months up to a `close` comes to just what was worked out from the rows above that `close`, whatever is entered later. A row with a later line isn't among those, whatever its date. Of the bills among them, just those count whose shipment has a purchase in the months being closed, and has some value or weight above the `close` to spread them by. Every correction is booked in a month that a close left as the first open one. That two separate runs print a closed month alike is only tested, since it also rests on the CSV reader and on Python giving the same answers.
 4. **A charge falls on its own shipment.** In the final costs, only that shipment's purchases bear it, by their weights or prices. Each purchase's price and share go to its own item, in the month of its date. That the shares are fair and add up is checked on every call, as below.
 5. **A late bill is costed like any other.** The final costs come from one replay of all the goods with all the bills, which is given none of the closes. For each item and month, the books with their corrections come to just that replay. That moving a bill in the file changes no final cost is only tested.
 6. **No rounding is dropped.** The `roundings` table begins with each rounded share of the final recalculation, once and with its amount. Each rounded share behind a closed month is in it too, and it has nothing else. A row's method, "As of", line, item and unrounded digits are only tested. So are the order of a close's rows, which repeats are left out, and the count in the full report.

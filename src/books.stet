@@ -1,7 +1,7 @@
 // The books under one costing method. They're replayed at each close with what was known then, and
 // once more with the whole ledger. Only what differs from the replay before is booked.
 import time { YearMonth }
-import ./charges { allocate, is_in, purchases_by_shipment }
+import ./charges { allocate, bills_due, is_due }
 import ./decimals { Money }
 import ./flows { Figure, Flow }
 import ./ledger { Close, Ledger, Method, Mistake, month_of }
@@ -263,11 +263,11 @@ fn replay_at(close: Close, known: Ledger, method: Method) -> Reckoning {
   spec closed = known.movements.filter(movement => month_of(movement.date) < close.first_open)
   claim before Replay.of(movements, _, used) { used == method and movements == closed }
 
-  // Every bill counts once any of its goods have arrived, and is spread over all that are known.
+  // Every bill counts once any of its goods have arrived and there's something to spread it by.
+  // It's spread over all the goods that are known.
   claim before allocate(movements, counted) {
     movements == known.movements
-      and counted
-        == known.charges.filter(bill => closed.any(movement => is_in(movement, bill.shipment)))
+      and counted == known.charges.filter(bill => is_due(bill, known.movements, closed))
   }
 
   claim if succeeds {
@@ -285,12 +285,8 @@ fn replay_at(close: Close, known: Ledger, method: Method) -> Reckoning {
   }
 
   count = known.movements.partition_point(movement => month_of(movement.date) < close.first_open)
-  shipments = purchases_by_shipment(known.movements[..count])
-
-  // A bill waits for its goods, if none of them had arrived in these months.
-  bills = known.charges.filter(charge => shipments.has(charge.shipment))
   {
-    allocation = allocate(known.movements, bills)
+    allocation = allocate(known.movements, bills_due(known.charges, known.movements, count))
     replay = Replay.of(known.movements[..count], allocation.charges[..count], method)
     Reckoning { replay, charge_roundings: allocation.roundings }
   } catch Mistake(e) {

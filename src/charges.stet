@@ -8,7 +8,7 @@ pub data Allocation {
   roundings: List<Rounding>,
 }
 
-pub spec fn is_in(movement: Movement, shipment: Str) -> Bool {
+spec fn is_in(movement: Movement, shipment: Str) -> Bool {
   movement.kind is :purchase(_, _) and movement.ref == shipment
 }
 
@@ -20,6 +20,12 @@ spec fn stake(movement: Movement, bill: Charge) -> Int {
     :value => price.units
     :weight => weight?.units else 0
   }
+}
+
+// Whether a bill counts at a close, which knows of `movements` and closes some of them.
+pub spec fn is_due(bill: Charge, movements: [Movement], closed: [Movement]) -> Bool {
+  closed.any(movement => is_in(movement, bill.shipment))
+    and movements.sum(each => stake(each, bill)) != 0
 }
 
 // A movement's exact share of a bill, rounded down to a cent, and rounded up.
@@ -68,6 +74,28 @@ pub fn allocate(movements: [Movement], bills: [Charge]) -> Allocation {
   overdrawn = shipments_below_zero(movements, separately.charges)
   if overdrawn.is_empty() { return separately }
   spread_each(movements, combine(bills, overdrawn))
+}
+
+// The bills that count at a close of the first `count` movements. A bill waits if none of its goods
+// are among those, or if none of the movements has a value or a weight to spread it by.
+pub fn bills_due(bills: [Charge], movements: [Movement], count: Size) -> List<Charge> {
+  require count <= movements.size
+  claim if succeeds {
+    result == bills.filter(bill => is_due(bill, movements, movements[..count]))
+  }
+
+  shipments = purchases_by_shipment(movements)
+  var due = List<Charge>()
+  for done, bill in bills {
+    invariant due == bills[..done].filter(each => is_due(each, movements, movements[..count]))
+
+    purchases = shipments.get(bill.shipment) else continue
+    has_arrived = purchases.any(at => at < count)
+    prove has_arrived == movements[..count].any(movement => is_in(movement, bill.shipment))
+    if has_arrived and measures(purchases, movements, bill).sum() != 0 { due.push(bill) }
+  }
+
+  due
 }
 
 fn shipments_below_zero(movements: [Movement], charges: [Money]) -> Set<Text> {
@@ -168,7 +196,7 @@ spec fn positions_of(shipment: Str, movements: [Movement], end: Int) -> [Int] {
 }
 
 // Returns the positions of each shipment's purchases.
-pub fn purchases_by_shipment(movements: [Movement]) -> Map<Text, List<Int>> {
+fn purchases_by_shipment(movements: [Movement]) -> Map<Text, List<Int>> {
   claim every shipment, purchases in result {
     purchases == positions_of(shipment, movements, movements.size)
   }
@@ -213,7 +241,7 @@ fn add_charge(
     }
   }
 
-  weights = purchases.map(at => measure(movements[at], charge))
+  weights = measures(purchases, movements, charge)
   if weights.sum() == 0 {
     fail Mistake {
       line: charge.line,
@@ -222,9 +250,6 @@ fn add_charge(
   }
 
   parts = shares.spread(charge.amount, weights)
-  prove every i, at in purchases { weights[i] == stake(movements[at], charge) }
-  proof stakes_add_up(charge, movements, movements.size)
-  prove weights.sum() == movements.sum(each => stake(each, charge))
   prove every i, at in purchases {
     least_share(charge, movements[at], movements)
       <= parts[i].amount.units
@@ -275,6 +300,20 @@ proof fn stakes_add_up(bill: Charge, movements: [Movement], end: Int) {
     == movements[..end].sum(each => stake(each, bill))
 
   if end > 0 { stakes_add_up(bill, movements, end - 1) }
+}
+
+fn measures(purchases: [Int], movements: [Movement], charge: Charge) -> List<Int> {
+  proved require purchases == positions_of(charge.shipment, movements, movements.size)
+  claim if succeeds {
+    result.size == purchases.size
+      and (every i, at in purchases { result[i] == stake(movements[at], charge) })
+      and result.sum() == movements.sum(each => stake(each, charge))
+  }
+
+  weights = purchases.map(at => measure(movements[at], charge))
+  prove every i, at in purchases { weights[i] == stake(movements[at], charge) }
+  proof stakes_add_up(charge, movements, movements.size)
+  weights
 }
 
 // A purchase's weight or value, whichever the charge is spread by.

@@ -155,6 +155,9 @@ fn bills_in(rows: [Row], through: Int) -> List<Bill> {
   var bills = List<Bill>()
   for at, row in rows {
     if row.kind is :charge(by_weight, is_credit) and has_arrived(row.ref, rows, through) {
+      // At a close, it waits for something to be spread by.
+      is_spreadable = rows.any(other => size_of(other, row.ref, by_weight) > 0)
+      if through != end_of_time and not is_spreadable { continue }
       cents = if is_credit { -row.cents } else { Int(row.cents) }
       bills.push(Bill { line: at + 2, ref: row.ref, by_weight, cents })
     }
