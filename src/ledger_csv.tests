@@ -72,6 +72,7 @@ const bad_rows: [(Str, Str)] = [
   ("2026-02-01,sale,I,tea,0,,,", "quantity must be more than 0"),
   ("2026-02-01,sale,I,tea,1,9.99,,", "amount must be empty for a sale"),
   ("2026-02-01,purchase,S,tea,1,1.005,,", "amount must be a number with at most 2 decimal places"),
+  ("2026-02-01,purchase,S,tea,3,1.23457E+11,,", "amount must be written in full, with no exponent"),
   ("2026-02-01,purchase,S,tea,1,-1,,", "amount can't be negative"),
   ("2026-02-01,purchase,S,tea,1,1,-1,", "weight can't be negative"),
   ("2026-02-01,charge,S,tea,,1,,value", "item must be empty for a charge"),
