@@ -135,5 +135,39 @@ expect parse(
   "date,kind,booked_method,booked_cogs\n2026-01-31,close,oldest first,0\n"
 ) fails Mistake { line: 2, message: "booked_stock is missing" }
 
+// Every cell that holds a number, as the text before it and after it.
+const number_cells: [(Str, Str)] = [
+  ("purchase,S,tea,", ",1,,,,,"),
+  ("purchase,S,tea,1,", ",,,,,"),
+  ("purchase,S,tea,1,1,", ",,,,"),
+  ("sale,I,tea,", ",,,,,,"),
+  ("customer_return,I,tea,", ",,,,,,"),
+  ("supplier_return,S,tea,", ",1,,,,,"),
+  ("supplier_return,S,tea,1,", ",,,,,"),
+  ("charge,S,,,", ",,value,,,"),
+  ("close,,,,,,,oldest first,", ",0"),
+  ("close,,,,,,,oldest first,0,", ""),
+]
+
+test "a number in any cell is read if it's written in full, and not with an exponent" (
+  whole: u16,
+  power: u8,
+) {
+  (before, after) = number_cells[each(0..number_cells.size)]
+  digits = "{Int(whole) + 1}{each("", ".", ".50")}"
+  _ = parse(booked_csv_of(["2026-01-31,{before}{digits}{after}"]))
+
+  exponent = "{each("e", "E")}{each("", "+", "-", "+0")}{power % 12}"
+  expect parse(booked_csv_of(["2026-01-31,{before}{digits}{exponent}{after}"])) fails Mistake {
+    line: 2,
+    ..,
+  }
+}
+
+test "an item or a ref may look like a number with an exponent" {
+  book = ledger_of(["2026-01-01,sale,1E5,2e3,1,,,"])
+  expect book.movements.map(movement => "{movement.ref} {movement.item}") == ["1E5 2e3"]
+}
+
 expect parse("") fails Mistake { line: 1, .. }
 expect ledger_of(["2026-01-01,gift,,,,,,"]) fails Mistake { line: 2, .. }
