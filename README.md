@@ -23,7 +23,7 @@ It's a UTF-8 CSV file with a header. Columns may come in any order, and others, 
 | `charge` | the shipment | | | the bill, or negative for a credit | | `weight` or `value` |
 | `close` | | | | | | |
 
-Amounts have up to two decimal places, and quantities and weights three. Enter opening stock as a purchase.
+Amounts have up to two decimal places, and quantities and weights three. A number with an exponent, such as 1.23457E+11, is refused, since it may have lost digits. Enter opening stock as a purchase.
 
 Under moving average, a return to a supplier leaves at the current average, which **can give a negative cost of goods sold.** Buy one unit for 1.00 and one for 99.00, and send the second back for 99.00: the first is then valued at 50.00, and the cost of goods sold is -49.00.
 

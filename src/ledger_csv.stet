@@ -162,8 +162,16 @@ fn Parser.required(edit self, column: Column) -> Text {
 }
 
 fn Parser.decimal<D: Decimal>(edit self, column: Column) -> D {
-  D.read(@required(column))
+  cell = @required(column)
+  number = D.read(cell)
     else fail @mistake("{column.name} must be a number with at most {D.places} decimal places")
+
+  // A spreadsheet that writes an exponent may have dropped digits.
+  if cell.has('e') or cell.has('E') {
+    fail @mistake("{column.name} must be written in full, with no exponent")
+  }
+
+  number
 }
 
 // Reads a number that the books will add up.
