@@ -48,12 +48,6 @@ def table(ledger, name):
 with open("ledger.csv", "w") as ledger:
     spent = write_ledger(ledger)
 
-totals = table("ledger.csv", "totals")
-assert len(totals) == 2, totals
-for row in totals:
-    assert Decimal(row["Purchases"]) + Decimal(row["Charges"]) == spent, row
-    assert Decimal(row["Cost of goods sold"]) == spent and row["Closing stock"] == "0.00", row
-
 # Each month's row adds up, and all of the month before's freight is a late cost in it.
 months = table("ledger.csv", "months")
 assert len(months) == 2 * (MONTHS + 1), len(months)
@@ -65,6 +59,24 @@ for row in months:
     assert Decimal(row["Closing"]) == closing, row
     has_bills = "2024-01" < row["Month"] < "2027-01"
     assert Decimal(row["Late costs"]) == (FREIGHT * SHIPMENTS_A_MONTH if has_bills else 0), row
+
+# With its figures recorded on every close, under each method in turn, it gets its report.
+with open("ledger.csv") as ledger, open("booked.csv", "w") as booked:
+    print(next(ledger).strip(), "booked_method,booked_cogs,booked_stock", sep=",", file=booked)
+    rows = iter(months[count + count % 2 * (MONTHS + 1)] for count in range(MONTHS))
+    for line in ledger:
+        cells = ["", "", ""]
+        if ",close," in line:
+            row = next(rows)
+            cogs = Decimal(row["COGS"]) + Decimal(row["COGS correction"])
+            cells = [row["Method"], cogs, row["Closing"]]
+        print(line.strip(), *cells, sep=",", file=booked)
+
+totals = table("booked.csv", "totals")
+assert len(totals) == 2, totals
+for row in totals:
+    assert Decimal(row["Purchases"]) + Decimal(row["Charges"]) == spent, row
+    assert Decimal(row["Cost of goods sold"]) == spent and row["Closing stock"] == "0.00", row
 
 # The first year is still as it was printed on the day that it closed.
 with open("ledger.csv") as ledger, open("first_year.csv", "w") as first_year:
