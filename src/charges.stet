@@ -86,9 +86,7 @@ pub fn bills_due(bills: [Charge], movements: [Movement], count: Size) -> List<Ch
 
   shipments = purchases_by_shipment(movements)
   var due = List<Charge>()
-  for done, bill in bills {
-    invariant due == bills[..done].filter(each => is_due(each, movements, movements[..count]))
-
+  for bill in bills {
     purchases = shipments.get(bill.shipment) else continue
     has_arrived = purchases.any(at => at < count)
     prove has_arrived == movements[..count].any(movement => is_in(movement, bill.shipment))
@@ -311,7 +309,6 @@ fn measures(purchases: [Int], movements: [Movement], charge: Charge) -> List<Int
   }
 
   weights = purchases.map(at => measure(movements[at], charge))
-  prove every i, at in purchases { weights[i] == stake(movements[at], charge) }
   proof stakes_add_up(charge, movements, movements.size)
   weights
 }

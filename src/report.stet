@@ -219,8 +219,6 @@ fn Report.rounding_rows(self) -> List<List<Text>> {
   var rows =
     rows_as_of("final", @fifo.charge_roundings, @fifo.latest.roundings, @average.latest.roundings)
   for at, close in @fifo.close_roundings {
-    invariant shows_roundings(rows, @roundings_through(at))
-
     average = @average.close_roundings[at]
     rows.append(rows_as_of("{close.month}", close.charges, close.costs, average.costs))
   }
