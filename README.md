@@ -61,7 +61,7 @@ Only those two totals are compared, so **these edits can go unnoticed:**
 - `corrections`: what to book and when, for each closed month and item.
 - `roundings`: each share that was rounded, with its line in the ledger. Those of the `final` recalculation come first. Then come those made in working out each `close`, marked with its month, unless a final row or an earlier close's says the same. The full report only counts these.
 
-On our test machine, 108,000 rows with 36 closes take 6 s and 180 MB, and a million rows with 12 closes take 36 s and 1.4 GB. Time grows with rows times closes.
+On our test machine, 108,000 rows with 36 closes take 8 s and 220 MB, and a million rows with 12 closes take 43 s and 1.6 GB. Time grows with rows times closes.
 
 ## What's proved
 The proofs start at the rows as they were read, and stop at the cells of the tables. They hold under both methods, for every ledger that gets a report. The numbers are those of the rules in [NOTES.md](NOTES.md).
@@ -71,8 +71,8 @@ The proofs start at the rows as they were read, and stop at the cells of the tab
 3. **Closed months stay closed.** For each item and month, all that's booked in the months up to a `close` comes to just what was worked out from the rows above that `close`, whatever is entered later. A row with a later line isn't among those, whatever its date. Of the bills among them, just those count whose shipment has a purchase in the months being closed, and has some value or weight above the `close` to spread them by. Every correction is booked in a month that a close left as the first open one. That two separate runs print a closed month alike is only tested, since it also rests on the CSV reader and on Python giving the same answers.
 4. **A charge falls on its own shipment.** In the final costs, only that shipment's purchases bear it, by their weights or prices. Each purchase's price and share go to its own item, in the month of its date. That the shares are fair and add up is checked on every call, as below.
 5. **A late bill is costed like any other.** The final costs come from one replay of all the goods with all the bills, which is given none of the closes. For each item and month, the books with their corrections come to just that replay. That moving a bill in the file changes no final cost is only tested.
-6. **No rounding is dropped.** The `roundings` table begins with each rounded share of the final recalculation, once and with its amount. Each rounded share behind a closed month is in it too, and it has nothing else. A row's method, "As of", line, item and unrounded digits are only tested. So are the order of a close's rows, which repeats are left out, and the count in the full report.
-7. **What a close recorded still holds.** There's no report whose months table disagrees with a `close`'s booked figures. That check only refuses a ledger over a `close` that differs, and names the first. The figures in its message are only tested, and so is that the booked cells change no table.
+6. **No rounding is dropped.** The `roundings` table begins with each rounded share of the final recalculation, once and with its amount. Each rounded share behind a closed month is in it too, and it has nothing else. A row's method, "As of", line, item and unrounded digits are only tested. So are the order of a close's rows, which repeats are left out, the count in the full report, and that a charge's shares, which are listed once, are the same under both methods.
+7. **What a close recorded still holds.** A `close`'s booked figures are checked on every run, and there's no report whose months table disagrees with them. That check only refuses a ledger over a `close` that differs, and names the first. The figures in its message are only tested, and so is that the booked cells change no table.
 
 The amounts in the other tables are proved to be those in the books. Each month's row adds up, and opens where the one before it closed. Its late costs and its COGS correction are the sums of the `corrections` rows that are booked in it. The items' values add up to the closing stock in `totals`.
 
