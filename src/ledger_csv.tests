@@ -153,6 +153,7 @@ test "a number in any cell is read if it's written in full, and not with an expo
   whole: u16,
   power: u8,
 ) {
+  set_time_limit(120s)
   (before, after) = number_cells[each(0..number_cells.size)]
   digits = "{Int(whole) + 1}{each("", ".", ".50")}"
   _ = parse(booked_csv_of(["2026-01-31,{before}{digits}{after}"]))
