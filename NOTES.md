@@ -11,6 +11,9 @@ None.
 5. A late bill ends up costing the goods, sold or not, just as if it had come on time.
 6. Every rounding behind a printed figure is listed, in closed months too.
 7. No report is printed that disagrees with a figure recorded on a `close`.
+8. The final stock and totals are just those of a ledger typed right in the first place, with voided rows left out.
+9. No replacement or void changes a month that was closed above it.
+10. Every replacement and void is listed.
 
 ## Other rules
 - Movements are costed in date order, and in the file's order within a day.
@@ -29,11 +32,15 @@ None.
 - A supplier's refund is taken off purchases. What it doesn't refund of the units' cost, such as freight, is cost of goods sold.
 - Returns can't exceed what their sale or shipment had of that item. Rows with the same kind, ref and item count as one for that.
 - Any row dated in a closed month and entered below its `close` is a correction, as a late charge is.
-- The rows above a `close` have to be possible on their own, for the months that it closes.
+- The rows that count at a `close` have to be possible on their own, for the months that it closes. A replacement or void below it can't make up for that, even by supplying a missing weight.
 - A `close`'s booked figures are compared once the ledger has no other mistake.
 - A close's roundings include a charge's shares for purchases that are above it but dated in an open month. Two alike in one close are both listed.
+- A replacement takes the named row's place wherever the file's order decides something: within a day, in a tie for a spare cent, and in the order of charges. That place passes down a chain, even through a change of kind.
+- Messages and the roundings table give a replacement's own line.
+- `replaces` is matched against every row above, including closes, voids and rows that no longer count. So a replacement that repeats its named row's id can't itself be named until it's given another.
+- An item with no rows left leaves the stock table, and what was booked for it in closed months is reversed.
 - The months table leaves out months in which nothing was booked.
 - Python works out just the shares, which are all that can round. Stet reads, adds and subtracts whole cents.
 - CSV output has no byte-order mark.
-- Items and refs are compared exactly, apart from the spaces around them. There's one currency.
-- Ignoring signs, a ledger's amounts may add up to 10^16, and its quantities and its weights to 10^15 each, so that no total can overflow. Booked figures don't count toward that.
+- Items, refs and ids are compared exactly, apart from the spaces around them. There's one currency.
+- Ignoring signs, a ledger's amounts may add up to 10^16, and its quantities and its weights to 10^15 each, so that no total can overflow. Replaced and voided rows count toward that, and booked figures don't.
