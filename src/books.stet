@@ -4,7 +4,7 @@ import time { YearMonth }
 import ./charges { allocate, bills_due, is_due }
 import ./decimals { Money }
 import ./flows { Figure, Flow }
-import ./ledger { Close, Ledger, Method, Mistake, month_of }
+import ./ledger { Close, Counted, Ledger, Method, Mistake, month_of }
 import ./replay { ItemMonth, Replay, counts_units, figure_in }
 import ./shares { Rounding }
 
@@ -62,23 +62,27 @@ pub type Books {
   claim @journal.sum(entry => entry.flow.stock) == @latest.flows.values().sum(f => f.stock)
 
 pub fn Books.of(book: Ledger, method: Method) -> Books {
+  // Only the rows that no amendment names count in the end.
+  spec goods = book.movements.filter(movement => book.counts(movement.line))
+  spec costs = book.charges.filter(charge => book.counts(charge.line))
+
   // Purchases and charges equal the cost of goods sold plus remaining stock.
   claim if succeeds {
-    book.movements.sum(movement => movement.paid()) + book.charges.sum(charge => charge.amount)
+    goods.sum(movement => movement.paid()) + costs.sum(charge => charge.amount)
       == result.journal.sum(entry => entry.flow.sold)
         + result.latest.items.values().sum(item => item.stock.value())
   }
 
   claim if succeeds {
-    result.method == method and counts_units(result.latest.items, book.movements)
+    result.method == method and counts_units(result.latest.items, goods)
   }
 
   // In the end, all the bills are spread over all the goods, which are costed from the start. That
   // takes no notice of the closes, so it's the same whichever side of one a bill came.
   claim if succeeds {
     any allocate(movements, bills) returned spread {
-      movements == book.movements
-        and bills == book.charges
+      movements == goods
+        and bills == costs
         and result.charge_roundings == spread.roundings
         and any Replay.of(replayed, borne, used) returned replay {
           replayed == movements
@@ -116,8 +120,9 @@ pub fn Books.of(book: Ledger, method: Method) -> Books {
   claim if succeeds { result.first_open == book.closes.last()?.first_open }
 
   // This comes first so that a mistake is described as it stands in the whole ledger.
-  allocation = allocate(book.movements, book.charges)
-  current = Replay.of(book.movements, allocation.charges, method)
+  counted = book.final()
+  allocation = allocate(counted.movements, counted.charges)
+  current = Replay.of(counted.movements, allocation.charges, method)
   var books = Books { method, latest: Replay.empty(), charge_roundings: allocation.roundings }
   books.post_closes(book, current.roundings)
   books.post(current)
@@ -259,7 +264,7 @@ proof fn journal_balances(journal: [Entry]) {
 }
 
 // Replays the months that are being closed. It's given only the rows above the close.
-fn replay_at(close: Close, known: Ledger, method: Method) -> Reckoning {
+fn replay_at(close: Close, known: Counted, method: Method) -> Reckoning {
   spec closed = known.movements.filter(movement => month_of(movement.date) < close.first_open)
   claim before Replay.of(movements, _, used) { used == method and movements == closed }
 

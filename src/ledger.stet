@@ -41,6 +41,20 @@ pub spec fn Movement.quantity_in(self) -> Quantity {
 // A bill for freight, duty or the like. A credit note is a negative one.
 pub data Charge { line: Int, shipment: Text, amount: Money, basis: Basis }
 
+// A row that can be cancelled, or one that cancels another.
+pub type Row = movement(Movement) | charge(Charge) | void(line: Int, date: Date)
+
+pub fn Row.line(self) -> Int {
+  match self {
+    :movement(movement) => movement.line
+    :charge(charge) => charge.line
+    :void(line, _) => line
+  }
+}
+
+// The row `was` stops counting where `now` is entered.
+pub data Amendment { was: Row, now: Row }
+
 // Closes every month before `first_open`.
 pub data Close { line: Int, first_open: YearMonth, booked: Booked? }
 
@@ -52,10 +66,12 @@ pub fn Close.month(self) -> YearMonth {
 // included, and the stock at the end of them.
 pub data Booked { method: Method, cogs: Money, stock: Money }
 
+// Every row that was entered, including those that no longer count.
 pub type Ledger {
   pub readonly movements: List<Movement>,
   pub readonly charges: List<Charge>,
   pub readonly closes: List<Close>,
+  pub readonly amendments: List<Amendment>,
 }
   claim @movements.sorted((a, b) => comes_first(a, b))
   claim are_in_order(@closes)
@@ -74,24 +90,58 @@ pub fn Ledger.new(
   take movements: List<Movement>,
   take charges: List<Charge>,
   take closes: List<Close>,
+  take amendments: List<Amendment>,
 ) -> Ledger {
   proved require are_in_order(closes)
   claim is_permutation(result.movements, old movements)
   claim result.charges == old charges and result.closes == old closes
+  claim result.amendments == old amendments
 
   movements.sort_by(movement => (movement.date, movement.line))
-  Ledger { movements, charges, closes }
+  Ledger { movements, charges, closes, amendments }
+}
+
+// The rows that count at some point in the ledger, in the order that they're costed.
+pub type Counted { pub readonly movements: List<Movement>, pub readonly charges: List<Charge> }
+  claim @movements.sorted((a, b) => comes_first(a, b))
+
+// Whether the row on `row_line` still counts at the bottom of the ledger.
+pub spec fn Ledger.counts(self, row_line: Int) -> Bool {
+  every amendment in @amendments { amendment.was.line() != row_line }
+}
+
+// Whether it counted when `line` was entered.
+spec fn Ledger.counted_above(self, row_line: Int, line: Int) -> Bool {
+  row_line < line and every amendment in @amendments {
+    amendment.was.line() != row_line or amendment.now.line() >= line
+  }
+}
+
+// What counts once every row has been entered.
+pub fn Ledger.final(self) -> Counted {
+  claim result.movements == @movements.filter(movement => @counts(movement.line))
+  claim result.charges == @charges.filter(charge => @counts(charge.line))
+
+  named = Set.of(@amendments.map(amendment => amendment.was.line()))
+  Counted {
+    movements: @movements.filter(movement => not named.has(movement.line)),
+    charges: @charges.filter(charge => not named.has(charge.line)),
+  }
 }
 
 // What was known when a line was entered.
-pub fn Ledger.above(self, line: Int) -> Ledger {
-  claim result.movements == @movements.filter(movement => movement.line < line)
-  claim result.charges == @charges.filter(charge => charge.line < line)
+pub fn Ledger.above(self, line: Int) -> Counted {
+  claim result.movements == @movements.filter(movement => @counted_above(movement.line, line))
+  claim result.charges == @charges.filter(charge => @counted_above(charge.line, line))
 
-  Ledger {
-    movements: @movements.filter(movement => movement.line < line),
-    charges: @charges.filter(charge => charge.line < line),
-    closes: [],
+  var named = Set<Int>()
+  for amendment in @amendments {
+    if amendment.now.line() < line { named.add(amendment.was.line()) }
+  }
+
+  Counted {
+    movements: @movements.filter(movement => movement.line < line and not named.has(movement.line)),
+    charges: @charges.filter(charge => charge.line < line and not named.has(charge.line)),
   }
 }
 
@@ -101,12 +151,15 @@ pub proof fn later_rows_were_not_known(
   after: Ledger,
   new_movements: [Movement],
   new_charges: [Charge],
+  new_amendments: [Amendment],
   line: Int,
 ) {
   require is_permutation(after.movements, before.movements + new_movements)
   require after.charges == before.charges + new_charges
+  require after.amendments == before.amendments + new_amendments
   require every movement in new_movements { movement.line >= line }
   require every charge in new_charges { charge.line >= line }
+  require every amendment in new_amendments { amendment.now.line() >= line }
   require every a in before.movements {
     every b in before.movements { a.line != b.line or a == b }
   }

@@ -4,8 +4,8 @@ import time { Date }
 import unicode
 import ./decimals { Money }
 import ./ledger {
-  Basis, Booked, Charge, Close, Kind, Ledger, Method, Mistake, Movement, Quantity, Weight,
-  are_in_order, month_of,
+  Amendment, Basis, Booked, Charge, Close, Kind, Ledger, Method, Mistake, Movement, Quantity, Row,
+  Weight, are_in_order, month_of,
 }
 
 type Column =
@@ -17,6 +17,8 @@ type Column =
   | amount
   | weight
   | basis
+  | id
+  | replaces
   | booked_method
   | booked_cogs
   | booked_stock
@@ -30,10 +32,19 @@ type Parser {
   positions: Map<Column, Int>,
   used: List<Column> = [],  // the cells of the current row that have been read
   totals: Map<Column, Int> = Map(),
+  ids: Map<Text, Labeled> = Map(),  // those of the rows above
 }
 
+// The row that has an id. A movement or a charge is given by its position in Rows.
+type Labeled = movement(Size) | charge(Size) | close | void | amended(on_line: Int) | several
+
 // The rows that have been read, in the file's order.
-type Rows { movements: List<Movement> = [], charges: List<Charge> = [], closes: List<Close> = [] }
+type Rows {
+  movements: List<Movement> = [],
+  charges: List<Charge> = [],
+  closes: List<Close> = [],
+  amendments: List<Amendment> = [],
+}
   claim are_in_order(@closes)
 
 pub fn parse(text: Str) -> Ledger {
@@ -54,7 +65,7 @@ fn parse_rows(text: Str) -> Ledger {
     if not parser.reader.row.all(cell => cell.is_blank()) { parser.add_row(edit book) }
   }
 
-  Ledger(take book.movements, take book.charges, take book.closes)
+  Ledger(take book.movements, take book.charges, take book.closes, take book.amendments)
 }
 
 // Other columns are ignored, so unlike csv.named_reader, this lets them share a heading.
@@ -80,17 +91,16 @@ fn Parser.add_row(edit self, edit book: Rows) {
   @used.clear()
   date = Date.read(@required(:date)) else fail @mistake("date must be a day such as 2026-01-31")
   kind = @required(:kind)
-  match kind {
-    "purchase" => book.movements.push(@movement(date, @purchase()))
-    "sale" => book.movements.push(@movement(date, :sale))
-    "customer_return" => book.movements.push(@movement(date, :customer_return))
-    "supplier_return" =>
-      book.movements.push(@movement(date, :supplier_return(@unsigned<Money>(:amount))))
-    "charge" => book.charges.push(@charge())
-    "close" => book.closes.push(@close(date, book.closes))
-    else => fail @mistake(
-      "kind must be purchase, sale, customer_return, supplier_return, charge or close"
-    )
+  if kind == "close" {
+    book.closes.push(@close(date, book.closes))
+    @label(:close)
+  } else {
+    row = @row(kind, date)
+    if row is :void(_, _) {
+      book.amendments.push(Amendment { was: @named_row(book), now: row })
+    }
+
+    @label(book.add(row))
   }
 
   // Whoever filled in a cell expects it to count, so don't pass over one.
@@ -98,6 +108,58 @@ fn Parser.add_row(edit self, edit book: Rows) {
     if not @used.has(column) and not @cell(column).is_empty() {
       fail @mistake("{column.name} must be empty for a {kind}")
     }
+  }
+}
+
+fn Rows.add(edit self, take row: Row) -> Labeled {
+  match take row {
+    :movement(movement) => {
+      @movements.push(movement)
+      :movement(@movements.size - 1)
+    }
+    :charge(charge) => {
+      @charges.push(charge)
+      :charge(@charges.size - 1)
+    }
+    :void(_, _) => :void
+  }
+}
+
+// Lets the rows below name the current one, if it has an id.
+fn Parser.label(edit self, row: Labeled) {
+  if @cell(:id).is_empty() { return }
+  id = @required(:id)
+  @ids[id] = if @ids.has(id) { :several } else { row }
+}
+
+// Returns the row that `replaces` names, which can't then be named again.
+fn Parser.named_row(edit self, book: Rows) -> Row {
+  id = @required(:replaces)
+  labeled = @ids.get(id) else fail @mistake("no row above has the id {id}")
+  row: Row = match labeled {
+    :movement(at) => :movement(book.movements[at])
+    :charge(at) => :charge(book.charges[at])
+    :close => fail @mistake("{id} is a close, which can't be replaced or voided")
+    :void => fail @mistake("{id} is a void, which can't be replaced or voided")
+    :amended(line) => fail @mistake("{id} was already replaced or voided on line {line}")
+    :several => fail @mistake("more than one row above has the id {id}")
+  }
+
+  @ids[id] = :amended(@reader.line)
+  row
+}
+
+fn Parser.row(edit self, kind: Str, date: Date) -> Row {
+  match kind {
+    "purchase" => :movement(@movement(date, @purchase()))
+    "sale" => :movement(@movement(date, :sale))
+    "customer_return" => :movement(@movement(date, :customer_return))
+    "supplier_return" => :movement(@movement(date, :supplier_return(@unsigned<Money>(:amount))))
+    "charge" => :charge(@charge())
+    "void" => :void(@reader.line, date)
+    else => fail @mistake(
+      "kind must be purchase, sale, customer_return, supplier_return, charge, void or close"
+    )
   }
 }
 

@@ -1,4 +1,4 @@
-import ./samples { booked_csv_of, ledger_of }
+import ./samples { amended_csv_of, booked_csv_of, ledger_of }
 
 test "each kind of row is read" {
   book = ledger_of([
@@ -60,10 +60,8 @@ test "other columns change nothing, whatever their headings, cells and places" (
 
 test "a column that's read can't be there twice" {
   name = each(Column.all).name
-  expect parse("{booked_csv_of([]).trim()},{each(name, " {name.upper_ascii()}")}\n") fails Mistake {
-    line: 1,
-    ..,
-  }
+  header = Column.all.map(column => column.name).join(",")
+  expect parse("{header},{each(name, " {name.upper_ascii()}")}\n") fails Mistake { line: 1, .. }
 }
 
 const bad_rows: [(Str, Str)] = [
@@ -172,3 +170,56 @@ test "an item or a ref may look like a number with an exponent" {
 
 expect parse("") fails Mistake { line: 1, .. }
 expect ledger_of(["2026-01-01,gift,,,,,,"]) fails Mistake { line: 2, .. }
+
+// Parses a row on line 8, which has ids of every sort above it and one below.
+fn among_ids(row: Str) -> Ledger {
+  parse(amended_csv_of([
+    "2026-01-05,purchase,S1,tea,9,9,,, Open ,",
+    "2026-01-06,sale,I1,tea,1,,,,twice,",
+    "2026-01-07,sale,I2,tea,1,,,,gone,",
+    "2026-01-08,void,,,,,,,undo,gone",
+    "2026-01-31,close,,,,,,,january,",
+    "2026-02-28,close,,,,,,,twice,",
+    row,
+    "2026-03-09,sale,I3,tea,1,,,,below,",
+  ]))
+}
+
+const bad_names: [(Str, Str)] = [
+  ("open", "no row above has the id open"),
+  ("below", "no row above has the id below"),
+  ("own", "no row above has the id own"),
+  ("twice", "more than one row above has the id twice"),
+  ("january", "january is a close, which can't be replaced or voided"),
+  ("undo", "undo is a void, which can't be replaced or voided"),
+  ("gone", "gone was already replaced or voided on line 5"),
+]
+
+test "an amendment has to name just one row above, which still counts" {
+  (id, message) = bad_names[each(0..bad_names.size)]
+  expect among_ids("2026-03-01,void,,,,,,,own,{id}") fails Mistake { line: 8, message: said }
+    and said == message
+}
+
+test "an id is matched without the spaces around it, and may be used again afterward" {
+  book = among_ids("2026-03-01,void,,,,,,,Open,\u{a0}Open")
+  expect book.amendments.map(each => (each.was.line(), each.now.line())) == [(4, 5), (2, 8)]
+}
+
+const bad_amendments: [(Str, Str)] = [
+  ("2026-03-31,close,,,,,,,,Open", "replaces must be empty for a close"),
+  ("2026-03-01,void,,,,,,,Open, ", "replaces is missing"),
+  (",void,,,,,,,,Open", "date is missing"),
+  ("2026-03-01,void,S1,,,,,,,Open", "ref must be empty for a void"),
+  ("2026-03-01,void,,,,9,,,,Open", "amount must be empty for a void"),
+]
+
+test "a void has just a date and the row that it names, and a close names none" {
+  (row, message) = bad_amendments[each(0..bad_amendments.size)]
+  expect among_ids(row) fails Mistake { line: 8, message: said } and said == message
+}
+
+expect ledger_of(["2026-01-01,void,,,,,,"]) fails Mistake {
+  line: 2,
+  message: "replaces is missing",
+}

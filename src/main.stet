@@ -10,7 +10,7 @@ import ./shares { WrongAnswer }
 // Values stock oldest first and by moving average, with late charges carried through to goods sold.
 data Options {
   // a CSV file with the columns date, kind, ref, item, quantity, amount, weight, basis, and
-  // optionally booked_method, booked_cogs, booked_stock
+  // optionally id, replaces, booked_method, booked_cogs, booked_stock
   file: cli.File,
   section: Section?,  // print just this table
   csv: Bool,          // print it as CSV

@@ -14,3 +14,8 @@ pub fn booked_csv_of(rows: [Str]) -> Text {
   columns = "date,kind,ref,item,quantity,amount,weight,basis"
   "{columns},booked_method,booked_cogs,booked_stock\n{rows.join("\n")}\n"
 }
+
+// The same, with the columns by which a row names another.
+pub fn amended_csv_of(rows: [Str]) -> Text {
+  "date,kind,ref,item,quantity,amount,weight,basis,id,replaces\n{rows.join("\n")}\n"
+}
