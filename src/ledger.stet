@@ -1,5 +1,6 @@
 // What the accountant has recorded. Each row keeps its line in the file, since the order of the
-// lines says what was known when a month was closed.
+// lines says what was known when a month was closed. Where that order decides a cost, a row goes by
+// its `place`, which is its own line, or for a replacement the place of the row that it names.
 import time { Date, YearMonth }
 import ./decimals { Money }
 
@@ -13,8 +14,15 @@ pub table Method | title: Str {
 }
 
 // Units of one item that came in or went out. `ref` names their shipment or their sale.
-pub data Movement { line: Int, date: Date, ref: Text, item: Text, quantity: Quantity, kind: Kind }
-  where quantity > 0
+pub data Movement {
+  line: Int,
+  place: Int,
+  date: Date,
+  ref: Text,
+  item: Text,
+  quantity: Quantity,
+  kind: Kind,
+} where quantity > 0
 
 pub type Kind =
   | purchase(price: Money, weight: Weight?)
@@ -39,7 +47,7 @@ pub spec fn Movement.quantity_in(self) -> Quantity {
 }
 
 // A bill for freight, duty or the like. A credit note is a negative one.
-pub data Charge { line: Int, shipment: Text, amount: Money, basis: Basis }
+pub data Charge { line: Int, place: Int, date: Date, shipment: Text, amount: Money, basis: Basis }
 
 // A row that can be cancelled, or one that cancels another.
 pub type Row = movement(Movement) | charge(Charge) | void(line: Int, date: Date)
@@ -52,7 +60,15 @@ pub fn Row.line(self) -> Int {
   }
 }
 
-// The row `was` stops counting where `now` is entered.
+pub fn Row.place(self) -> Int {
+  match self {
+    :movement(movement) => movement.place
+    :charge(charge) => charge.place
+    :void(line, _) => line
+  }
+}
+
+// The row `was` stops counting where `now`, a replacement or a void, is entered.
 pub data Amendment { was: Row, now: Row }
 
 // Closes every month before `first_open`.
@@ -74,10 +90,16 @@ pub type Ledger {
   pub readonly amendments: List<Amendment>,
 }
   claim @movements.sorted((a, b) => comes_first(a, b))
+  claim @charges.sorted((a, b) => is_spread_first(a, b))
   claim are_in_order(@closes)
 
-// Movements are costed by date, and by line within a day.
-pub spec fn comes_first(a: Movement, b: Movement) -> Bool { (a.date, a.line) < (b.date, b.line) }
+// Movements are costed by date, and by place within a day. Rows with the same place never count
+// together, so their lines only keep the order from having ties.
+pub spec fn comes_first(a: Movement, b: Movement) -> Bool {
+  (a.date, a.place, a.line) < (b.date, b.place, b.line)
+}
+
+spec fn is_spread_first(a: Charge, b: Charge) -> Bool { (a.place, a.line) < (b.place, b.line) }
 
 // No close opens a month again.
 pub spec fn are_in_order(closes: [Close]) -> Bool {
@@ -94,10 +116,11 @@ pub fn Ledger.new(
 ) -> Ledger {
   proved require are_in_order(closes)
   claim is_permutation(result.movements, old movements)
-  claim result.charges == old charges and result.closes == old closes
-  claim result.amendments == old amendments
+  claim is_permutation(result.charges, old charges)
+  claim result.closes == old closes and result.amendments == old amendments
 
-  movements.sort_by(movement => (movement.date, movement.line))
+  movements.sort_by(movement => (movement.date, movement.place, movement.line))
+  charges.sort_by(charge => (charge.place, charge.line))
   Ledger { movements, charges, closes, amendments }
 }
 
@@ -155,13 +178,17 @@ pub proof fn later_rows_were_not_known(
   line: Int,
 ) {
   require is_permutation(after.movements, before.movements + new_movements)
-  require after.charges == before.charges + new_charges
+  require is_permutation(after.charges, before.charges + new_charges)
   require after.amendments == before.amendments + new_amendments
   require every movement in new_movements { movement.line >= line }
   require every charge in new_charges { charge.line >= line }
   require every amendment in new_amendments { amendment.now.line() >= line }
   require every a in before.movements {
     every b in before.movements { a.line != b.line or a == b }
+  }
+
+  require every a in before.charges {
+    every b in before.charges { a.line != b.line or a == b }
   }
 
   claim after.above(line) == before.above(line)

@@ -95,11 +95,14 @@ fn Parser.add_row(edit self, edit book: Rows) {
     book.closes.push(@close(date, book.closes))
     @label(:close)
   } else {
-    row = @row(kind, date)
-    if row is :void(_, _) {
-      book.amendments.push(Amendment { was: @named_row(book), now: row })
+    named: Row? = if kind == "void" or not @cell(:replaces).is_empty() {
+      @named_row(book)
+    } else {
+      none
     }
 
+    row = @row(kind, date, named?.place() else @reader.line)
+    if named is some(was) { book.amendments.push(Amendment { was, now: row }) }
     @label(book.add(row))
   }
 
@@ -149,13 +152,14 @@ fn Parser.named_row(edit self, book: Rows) -> Row {
   row
 }
 
-fn Parser.row(edit self, kind: Str, date: Date) -> Row {
+fn Parser.row(edit self, kind: Str, date: Date, place: Int) -> Row {
   match kind {
-    "purchase" => :movement(@movement(date, @purchase()))
-    "sale" => :movement(@movement(date, :sale))
-    "customer_return" => :movement(@movement(date, :customer_return))
-    "supplier_return" => :movement(@movement(date, :supplier_return(@unsigned<Money>(:amount))))
-    "charge" => :charge(@charge())
+    "purchase" => :movement(@movement(date, place, @purchase()))
+    "sale" => :movement(@movement(date, place, :sale))
+    "customer_return" => :movement(@movement(date, place, :customer_return))
+    "supplier_return" =>
+      :movement(@movement(date, place, :supplier_return(@unsigned<Money>(:amount))))
+    "charge" => :charge(@charge(date, place))
     "void" => :void(@reader.line, date)
     else => fail @mistake(
       "kind must be purchase, sale, customer_return, supplier_return, charge, void or close"
@@ -169,19 +173,19 @@ fn Parser.purchase(edit self) -> Kind {
   :purchase(price, @unsigned<Weight>(:weight))
 }
 
-fn Parser.movement(edit self, date: Date, kind: Kind) -> Movement {
+fn Parser.movement(edit self, date: Date, place: Int, kind: Kind) -> Movement {
   ref = @required(:ref)
   item = @required(:item)
   quantity = @number<Quantity>(:quantity)
   if quantity <= 0 { fail @mistake("quantity must be more than 0") }
-  Movement { line: @reader.line, date, ref, item, quantity, kind }
+  Movement { line: @reader.line, place, date, ref, item, quantity, kind }
 }
 
-fn Parser.charge(edit self) -> Charge {
+fn Parser.charge(edit self, date: Date, place: Int) -> Charge {
   shipment = @required(:ref)
   amount = @number<Money>(:amount)
   basis = Basis.from_name(@required(:basis)) else fail @mistake("basis must be weight or value")
-  Charge { line: @reader.line, shipment, amount, basis }
+  Charge { line: @reader.line, place, date, shipment, amount, basis }
 }
 
 fn Parser.close(edit self, date: Date, earlier: [Close]) -> Close {

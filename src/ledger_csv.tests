@@ -12,7 +12,9 @@ test "each kind of row is read" {
   expect book.movements.map(movement => movement.kind)
     == [:purchase(10.50, some(3)), :sale, :customer_return, :supplier_return(4.20)]
   expect book.movements[0].quantity == 2.5
-  expect book.charges == [Charge { line: 7, shipment: "S1", amount: -7, basis: :value }]
+  date = Date.read("2027-01-05") else panic("it's a date")
+  expect book.charges
+    == [Charge { line: 7, place: 7, date, shipment: "S1", amount: -7, basis: :value }]
   expect book.closes.map(close => "{close.line} {close.first_open}") == ["6 2027-01"]
 }
 
@@ -197,7 +199,8 @@ const bad_names: [(Str, Str)] = [
 
 test "an amendment has to name just one row above, which still counts" {
   (id, message) = bad_names[each(0..bad_names.size)]
-  expect among_ids("2026-03-01,void,,,,,,,own,{id}") fails Mistake { line: 8, message: said }
+  row = each("void,,,,,,", "sale,I4,tea,1,,,", "charge,S1,,,1,,value")
+  expect among_ids("2026-03-01,{row},own,{id}") fails Mistake { line: 8, message: said }
     and said == message
 }
 
@@ -222,4 +225,32 @@ test "a void has just a date and the row that it names, and a close names none" 
 expect ledger_of(["2026-01-01,void,,,,,,"]) fails Mistake {
   line: 2,
   message: "replaces is missing",
+}
+
+test "a row that's been replaced is changed again by naming its replacement" {
+  rows = "2026-01-05,purchase,S1,tea,10,100.00,,,A,\n2026-01-05,purchase,S1,tea,10,110.00,,,A2,A"
+  expect parse(amended_csv_of([rows, "2026-01-07,void,,,,,,,,A2"])).final().movements.is_empty()
+  expect parse(amended_csv_of([rows, "2026-01-07,void,,,,,,,,A"])) fails Mistake { line: 4, .. }
+}
+
+test "a replacement that repeats its named row's id can't be named by it" {
+  row = "2026-01-05,sale,I1,tea,1,,,"
+  expect parse(amended_csv_of(["{row},A,", "{row},A,A", "{row},,A"])) fails Mistake {
+    line: 4,
+    message: "more than one row above has the id A",
+  }
+}
+
+test "a replaced row has to be well formed, and counts toward the limits" {
+  right = "2026-01-05,purchase,S1,tea,1,1,,,,A"
+  expect parse(amended_csv_of(["2026-01-05,purchase,S1,tea,1,1.005,,,A,", right])) fails Mistake {
+    line: 2,
+    ..,
+  }
+
+  most = "2026-01-05,purchase,S1,tea,1,10000000000000000,,,A,"
+  expect parse(amended_csv_of([most, right])) fails Mistake {
+    line: 3,
+    message: "the amount column is too large to add up",
+  }
 }
