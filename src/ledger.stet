@@ -69,7 +69,11 @@ pub fn Row.place(self) -> Int {
 }
 
 // The row `was` stops counting where `now`, a replacement or a void, is entered.
-pub data Amendment { was: Row, now: Row }
+pub data Amendment {
+  was: Row,
+  now: Row,
+  last_close: YearMonth?,  // the month of the last close above `now`
+}
 
 // Closes every month before `first_open`.
 pub data Close { line: Int, first_open: YearMonth, booked: Booked? }

@@ -102,7 +102,10 @@ fn Parser.add_row(edit self, edit book: Rows) {
     }
 
     row = @row(kind, date, named?.place() else @reader.line)
-    if named is some(was) { book.amendments.push(Amendment { was, now: row }) }
+    if named is some(was) {
+      book.amendments.push(Amendment { was, now: row, last_close: book.closes.last()?.month() })
+    }
+
     @label(book.add(row))
   }
 

@@ -5,6 +5,8 @@ import ./samples { booked_csv_of, csv_of }
 
 const example: Str = embed "../example/ledger.csv"
 const example_report: Str = embed "../example/report.txt"
+const amended: Str = embed "../example/amended.csv"
+const amended_report: Str = embed "../example/amended_report.txt"
 
 fn with_tool(scene: fn()) {
   scenarios.run(main, autostart: false, files: [("in", example)], scene)
@@ -69,6 +71,21 @@ test "sorting a late bill above a close that recorded its figures gives no repor
       stderr: "stockcost: line 5: under oldest first, this close recorded COGS 3.33 and stock 6.67,"
         + " but the ledger now gives COGS 4.00 and stock 8.00\n",
     }
+  })
+}
+
+test "a price that's put right after a close is corrected, and the report counts it"
+    with scenarios {
+  with_tool(() => {
+    write_file("amended", amended)
+    expect run_command("amended") == CommandResult { stdout: amended_report }
+    expect run_command("amended --table amendments").stdout.lines() == [
+      "Amendments",
+      "Last close  Version  Date        Kind      Ref  Item  Basis  Line  Quantity   Amount  Weight",
+      "2026-01     was      2026-01-05  purchase  S1   tea             2       100  5000.00",
+      "2026-01     now      2026-01-05  purchase  S1   tea             8       100   500.00",
+    ]
+    expect run_command("in --table amendments").stdout == "Amendments: none\n"
   })
 }
 

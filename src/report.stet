@@ -1,18 +1,19 @@
 // What the accountant gets: the books under both methods, as tables.
+import ./amendments { amendment_rows, lists_amendments }
 import ./answer_cache { AnswerCache }
 import ./books { Books, Entry }
 import ./closes { check_booked, still_holds }
 import ./decimals { Decimals, Money }
 import ./flows { Flow }
 import ./items { Item }
-import ./ledger { Ledger, Method, show_quantity }
+import ./ledger { Amendment, Ledger, Method, show_quantity }
 import ./months { Statement, corrections, statements }
 import ./shares { Rounding }
 import ./tables { Table }
 
-pub type Section = stock | totals | months | corrections | roundings
+pub type Section = stock | totals | months | corrections | roundings | amendments
 
-pub type Report { fifo: Books, average: Books }
+pub type Report { fifo: Books, average: Books, amendments: List<Amendment> }
   claim @fifo.method is :fifo and @average.method is :average
   claim @fifo.close_roundings.size == @average.close_roundings.size
 
@@ -29,6 +30,8 @@ pub fn Report.of(book: Ledger) -> Report {
       and any Books.of(given, _) returned kept { given == book and identical(result.average, kept) }
   }
 
+  claim if succeeds { result.amendments == book.amendments }
+
   // There's no report whose months table disagrees with a figure that a close recorded.
   claim if succeeds {
     every at in 0..book.closes.size {
@@ -40,15 +43,15 @@ pub fn Report.of(book: Ledger) -> Report {
     fifo = Books.of(book, :fifo)
     average = Books.of(book, :average)
     check_booked(book.closes, statements(fifo), statements(average))
-    Report { fifo, average }
+    Report { fifo, average, amendments: book.amendments }
   }
 }
 
-// Nearly every sale can have a rounding, so the summary only counts them.
+// Nearly every sale can have a rounding, so the summary only counts them, and the amendments.
 pub fn Report.summary(self) -> Text {
   var text = ""
   for section in Section.all {
-    if section is not :roundings { text.add("{@table(section).as_text()}\n") }
+    if section is not :roundings | :amendments { text.add("{@table(section).as_text()}\n") }
   }
 
   count = @fifo.charge_roundings.size
@@ -56,7 +59,12 @@ pub fn Report.summary(self) -> Text {
     + @average.latest.roundings.size
     + @fifo.close_roundings.sum(close => close.charges.size + close.costs.size)
     + @average.close_roundings.sum(close => close.costs.size)
-  "{text}Rounded amounts: {count} (--table roundings lists them)\n"
+  text.add("Rounded amounts: {count} (--table roundings lists them)\n")
+  if not @amendments.is_empty() {
+    text.add("Amendments: {@amendments.size} (--table amendments lists them)\n")
+  }
+
+  text
 }
 
 pub fn Report.table(self, section: Section) -> Table {
@@ -90,6 +98,8 @@ pub fn Report.table(self, section: Section) -> Table {
     shows_roundings(result.rows, @roundings_through(@fifo.close_roundings.size))
   }
 
+  claim if section is :amendments { lists_amendments(result.rows, @amendments) }
+
   match section {
     :stock => Table {
       title: "Closing stock",
@@ -122,6 +132,12 @@ pub fn Report.table(self, section: Section) -> Table {
       labels: ["Method", "Item", "As of"],
       figures: ["Line", "Unrounded", "Rounded"],
       rows: @rounding_rows(),
+    }
+    :amendments => Table {
+      title: "Amendments",
+      labels: ["Last close", "Version", "Date", "Kind", "Ref", "Item", "Basis"],
+      figures: ["Line", "Quantity", "Amount", "Weight"],
+      rows: amendment_rows(@amendments),
     }
   }
 }

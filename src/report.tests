@@ -292,7 +292,7 @@ test "the text has the same headings and cells as the CSV" (steps: Steps) {
   valued = report_of(draw(steps, _ => {}))
   for section in Section.all {
     text = valued.table(section).as_text()
-    expect valued.summary().contains(text) == (section is not :roundings)
+    expect valued.summary().contains(text) == (section is not :roundings | :amendments)
     if printed(valued, section).is_empty() {
       expect text.ends_with(": none\n")
     } else {
