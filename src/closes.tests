@@ -4,6 +4,7 @@ import ./drawn { Steps, draw, printed, report_of }
 import ./ledger { Method, Mistake }
 import ./ledger_csv
 import ./model { Cents, Month, Row, is_valid, show_month }
+import ./model_entries { entries_of }
 import ./model_report
 import ./report { Report, Section }
 import ./samples { booked_csv_of }
@@ -65,8 +66,8 @@ fn figures_for(rows: [Row], at: Int, method: Method) -> Figures {
   last = show_month(rows[at].month.number)
   previous = rows[..at].last_where(row => row.kind is :close)
   already = if previous is some(close) { show_month(close.month.number) } else { "" }
-  months =
-    model_report.month_rows(rows).filter(cells => cells[0] == method.title and cells[1] <= last)
+  months = model_report.month_rows(entries_of(rows))
+    .filter(cells => cells[0] == method.title and cells[1] <= last)
   newly_closed = months.filter(cells => cells[1] > already)
   Figures {
     method,

@@ -1,8 +1,10 @@
 // Builds ledgers from generated rows, and reads back what the program prints for them.
 import csv
-import ./model { Cents, Few, Item, Measure, Ref, Row, RowKind, is_valid }
+import ./ledger_csv
+import ./model { Cents, Day, Few, Item, Measure, Month, Ref, Row, RowKind, is_valid }
+import ./model_entries { Entered, entries_of, is_possible, standing }
 import ./report { Report, Section }
-import ./samples { ledger_of }
+import ./samples { amended_csv_of, ledger_of }
 
 // A row, and how far above the bottom of the ledger it goes. So a bill or a sale may be entered
 // ahead of its goods, and a close may come anywhere.
@@ -36,6 +38,68 @@ pub fn draw<E>(steps: Steps, refused: fn([Row]) fails E) -> List<Row> {
 
 pub fn report_of(rows: [Row]) -> Report {
   Report.of(ledger_of([rows.map(row => row.as_csv()).join("\n")]))
+}
+
+// What's entered at the bottom of a ledger. `pick` chooses among the rows that still count.
+pub type Change =
+  | add(Row)
+  | close(Month)
+  | replace(pick: u8, Row)
+  | retype(pick: u8, Cell)
+  | void(pick: u8, Month)
+
+pub type Cell = month(Month) | day(Day) | ref(Ref) | item(Item) | units(Measure) | cents(Cents)
+
+// Changes are tried two at a time, so the first may leave the ledger impossible.
+pub type Changes = List<(Change, Change?)>
+
+// Makes each pair of changes that leaves the ledger valid, and passes `refused` the others'
+// ledgers.
+pub fn amend<E>(rows: [Row], changes: Changes, refused: fn([Entered]) fails E) -> List<Entered> {
+  var entries = entries_of(rows)
+  for (first, second) in changes {
+    var longer = entries + [entry_for(first, entries)]
+    if second is some(change) { longer.push(entry_for(change, longer)) }
+    if is_possible(longer) { entries = longer } else { refused(longer) }
+  }
+
+  entries
+}
+
+fn entry_for(change: Change, entries: [Entered]) -> Entered {
+  match change {
+    :add(row) => Entered { row }
+    :close(month) => Entered { row: Row { ..opening_rows[0], month, kind: :close } }
+    :replace(pick, row) => naming(pick, entries, _ => Entered { row })
+    :retype(pick, cell) => naming(pick, entries, row => Entered { row: retyped(row, cell) })
+    :void(pick, month) =>
+      naming(pick, entries, row => Entered { row: Row { ..row, month }, is_void: true })
+  }
+}
+
+// With no row left to name it adds one, and a close is only ever added.
+fn naming(pick: u8, entries: [Entered], entry_from: fn(Row) -> Entered) -> Entered {
+  choices = standing(entries).filter(at => not entries[at].is_close())
+  if choices.is_empty() { return Entered { row: opening_rows[0] } }
+  named = choices[Int(pick) % choices.size]
+  entry = entry_from(entries[named].row)
+  if entry.is_close() { entry } else { Entered { ..entry, names: named } }
+}
+
+fn retyped(row: Row, cell: Cell) -> Row {
+  match cell {
+    :month(month) => Row { ..row, month }
+    :day(day) => Row { ..row, day }
+    :ref(ref) => Row { ..row, ref }
+    :item(item) => Row { ..row, item }
+    :units(units) => Row { ..row, units }
+    :cents(cents) => Row { ..row, cents }
+  }
+}
+
+pub fn amended_report_of(entries: [Entered]) -> Report {
+  lines = List.filled_by(entries.size, at => entries[at].as_csv(at))
+  Report.of(ledger_csv.parse(amended_csv_of([lines.join("\n")])))
 }
 
 // A table's cells as `--csv` prints them, without the headings.

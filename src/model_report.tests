@@ -1,26 +1,25 @@
 // The rows that each table should have, going by the model.
-import ./model {
-  Effect, Item, Rounded, Row, costing, end_of_time, show_cents, show_month, show_thousandths,
-}
+import ./model { Effect, Item, Rounded, end_of_time, show_cents, show_month, show_thousandths }
+import ./model_entries { Entered, costing_of }
 
 const methods: [(Str, Bool)] = [("oldest first", false), ("moving average", true)]
 
 // Every month that a row can be in, and every one that can be the first open month.
 const months: [Int] = [10, 11, 12, 13, 14, 22, 23]
 
-fn effects(rows: [Row], through: Int, is_average: Bool) -> List<Effect> {
-  costed = costing(rows, through, is_average) else panic("the ledger is valid")
+fn effects(entries: [Entered], through: Int, is_average: Bool) -> List<Effect> {
+  costed = costing_of(entries, through, is_average) else panic("the ledger is valid")
   costed.effects
 }
 
 // The position of the row that closed a month.
-fn close_of(month: Int, rows: [Row]) -> Int? {
-  rows.find_where(row => row.kind is :close and row.month.number >= month)
+fn close_of(month: Int, entries: [Entered]) -> Int? {
+  entries.find_where(entry => entry.is_close() and entry.row.month.number >= month)
 }
 
 // Everything up to the end of a month, as it was understood when that month was closed.
-fn as_booked(rows: [Row], month: Int, is_average: Bool) -> List<Effect> {
-  effects(rows[..close_of(month, rows) else rows.size], month, is_average)
+fn as_booked(entries: [Entered], month: Int, is_average: Bool) -> List<Effect> {
+  effects(entries[..close_of(month, entries) else entries.size], month, is_average)
 }
 
 // Purchases, charges, cost of goods sold and stock.
@@ -38,9 +37,9 @@ fn change(was: [Int; 4], now: [Int; 4]) -> List<Int> { List.filled_by(4, at => n
 
 fn line(labels: List<Text>, cents: [Int]) -> List<Text> { labels + cents.map(show_cents) }
 
-pub fn stock_rows(rows: [Row]) -> List<List<Text>> {
-  fifo = effects(rows, end_of_time, false)
-  average = effects(rows, end_of_time, true)
+pub fn stock_rows(entries: [Entered]) -> List<List<Text>> {
+  fifo = effects(entries, end_of_time, false)
+  average = effects(entries, end_of_time, true)
   Item.all.filter(item => fifo.any(effect => effect.item == item)).map(item => {
     units = fifo.filter(effect => effect.item == item).sum(effect => effect.units)
     line(
@@ -53,26 +52,26 @@ pub fn stock_rows(rows: [Row]) -> List<List<Text>> {
   })
 }
 
-pub fn totals_rows(rows: [Row]) -> List<List<Text>> {
+pub fn totals_rows(entries: [Entered]) -> List<List<Text>> {
   methods.map(((title, is_average)) => {
-    line([title], sums(effects(rows, end_of_time, is_average), _ => true))
+    line([title], sums(effects(entries, end_of_time, is_average), _ => true))
   })
 }
 
-pub fn month_rows(rows: [Row]) -> List<List<Text>> {
+pub fn month_rows(entries: [Entered]) -> List<List<Text>> {
   var lines = List<List<Text>>()
-  corrections = correction_rows(rows)
+  corrections = correction_rows(entries)
   for (title, is_average) in methods {
     for month in months {
-      was = as_booked(rows, month - 1, is_average)
-      now = as_booked(rows, month, is_average)
+      was = as_booked(entries, month - 1, is_average)
+      now = as_booked(entries, month, is_average)
       is_corrected = corrections.any(cells => cells[0] == title and cells[1] == show_month(month))
       if not (is_corrected or now.any(effect => effect.month == month)) { continue }
 
       opening = sums(was, _ => true)
       own = sums(now, effect => effect.month == month)
       late = change(opening, sums(now, effect => effect.month < month))
-      status = if close_of(month, rows) is none { "open" } else { "closed" }
+      status = if close_of(month, entries) is none { "open" } else { "closed" }
       lines.push(
         line(
           [title, show_month(month), status],
@@ -85,12 +84,12 @@ pub fn month_rows(rows: [Row]) -> List<List<Text>> {
   lines
 }
 
-pub fn correction_rows(rows: [Row]) -> List<List<Text>> {
+pub fn correction_rows(entries: [Entered]) -> List<List<Text>> {
   var lines = List<List<Text>>()
   for (title, is_average) in methods {
     for booked_in in months {
-      was = as_booked(rows, booked_in - 1, is_average)
-      now = as_booked(rows, booked_in, is_average)
+      was = as_booked(entries, booked_in - 1, is_average)
+      now = as_booked(entries, booked_in, is_average)
       for month in months.filter(month => month < booked_in) {
         for item in Item.all {
           cents = change(
@@ -108,14 +107,15 @@ pub fn correction_rows(rows: [Row]) -> List<List<Text>> {
   lines
 }
 
-pub fn rounding_rows(rows: [Row]) -> List<List<Text>> {
-  var earlier = roundings_in(rows, end_of_time)
+pub fn rounding_rows(entries: [Entered]) -> List<List<Text>> {
+  var earlier = roundings_in(entries, end_of_time)
   var lines = earlier.map(cells => marked(cells, "final"))
-  for at, row in rows {
-    if row.kind is not :close { continue }
-    made = roundings_in(rows[..at], row.month.number)
+  for at, entry in entries {
+    if not entry.is_close() { continue }
+    month = entry.row.month.number
+    made = roundings_in(entries[..at], month)
     for cells in made {
-      if not earlier.has(cells) { lines.push(marked(cells, show_month(row.month.number))) }
+      if not earlier.has(cells) { lines.push(marked(cells, show_month(month))) }
     }
 
     earlier.append(made)
@@ -126,9 +126,9 @@ pub fn rounding_rows(rows: [Row]) -> List<List<Text>> {
 
 fn marked(cells: [Text], as_of: Text) -> List<Text> { cells[..2] + [as_of] + cells[2..] }
 
-fn roundings_in(rows: [Row], through: Int) -> List<List<Text>> {
-  fifo = costing(rows, through, false) else panic("the ledger is valid")
-  average = costing(rows, through, true) else panic("the ledger is valid")
+fn roundings_in(entries: [Entered], through: Int) -> List<List<Text>> {
+  fifo = costing_of(entries, through, false) else panic("the ledger is valid")
+  average = costing_of(entries, through, true) else panic("the ledger is valid")
   fifo.rounded_charges.map(share => rounding_line("both", share))
     + fifo.rounded_costs.map(share => rounding_line("oldest first", share))
     + average.rounded_costs.map(share => rounding_line("moving average", share))
@@ -147,4 +147,24 @@ fn rounding_line(method: Str, share: Rounded) -> List<Text> {
   }
 
   line([method, share.item.name, "{share.line}", unrounded], [share.cents])
+}
+
+pub fn amendment_rows(entries: [Entered]) -> List<List<Text>> {
+  var lines = List<List<Text>>(), last_close = "none"
+  for at, entry in entries {
+    if entry.is_close() { last_close = show_month(entry.row.month.number) }
+    named = entry.names else continue
+    for (version, shown) in [("was", named), ("now", at)] {
+      [date, kind, ref, item, quantity, amount, weight, basis, ..] = entries[shown].as_csv(shown)
+          .split(',')
+          .map(cell => Text(cell))
+        else panic("it's a whole row")
+
+      // A credit of nothing is written as -0.00.
+      figures = ["{shown + 2}", quantity, amount.replace("-0.00", "0.00"), weight]
+      lines.push([last_close, version, date, kind, ref, item, basis] + figures)
+    }
+  }
+
+  lines
 }

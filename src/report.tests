@@ -1,23 +1,41 @@
 // What has to be true of every report. Each test reads the printed tables of generated ledgers.
 import csv
-import ./drawn { Steps, draw, printed, report_of }
+import ./drawn { Changes, Steps, amend, amended_report_of, draw, printed, report_of }
 import ./ledger { Basis, Method, Mistake }
 import ./model { Cents, Measure, Month, Row, is_valid, show_month }
+import ./model_entries { Entered, entries_of, is_possible, typed_right }
 import ./model_report
 import ./samples { ledger_of }
 
 test "the printed tables agree with a plain model" (steps: Steps) {
   set_time_limit(120s)
   rows = draw(steps, invalid => { expect report_of(invalid) fails Mistake { .. } })
-  valued = report_of(rows)
-  expect printed(valued, :stock) == model_report.stock_rows(rows)
-  expect printed(valued, :totals) == model_report.totals_rows(rows)
-  expect printed(valued, :months) == model_report.month_rows(rows)
-  expect printed(valued, :corrections) == model_report.correction_rows(rows)
+  expect_as_modeled(report_of(rows), entries_of(rows))
+}
 
-  roundings = model_report.rounding_rows(rows)
+test "they agree with it when rows are replaced and voided too" (steps: Steps, changes: Changes) {
+  set_time_limit(120s)
+  entries = amend(draw(steps, _ => {}), changes, invalid => {
+    expect amended_report_of(invalid) fails Mistake { .. }
+  })
+
+  expect_as_modeled(amended_report_of(entries), entries)
+}
+
+fn expect_as_modeled(valued: Report, entries: [Entered]) {
+  expect printed(valued, :stock) == model_report.stock_rows(entries)
+  expect printed(valued, :totals) == model_report.totals_rows(entries)
+  expect printed(valued, :months) == model_report.month_rows(entries)
+  expect printed(valued, :corrections) == model_report.correction_rows(entries)
+  expect printed(valued, :amendments) == model_report.amendment_rows(entries)
+
+  roundings = model_report.rounding_rows(entries)
   expect printed(valued, :roundings) == roundings
-  expect valued.summary().contains("\nRounded amounts: {roundings.size} (")
+
+  count = entries.count(entry => entry.names is not none)
+  last_line = if count == 0 { "" } else { "Amendments: {count} (--table amendments lists them)\n" }
+  expect valued.summary()
+    .ends_with("\nRounded amounts: {roundings.size} (--table roundings lists them)\n{last_line}")
 }
 
 // The figures of the months up to `last`, without their status, and the corrections booked in them.
@@ -41,6 +59,21 @@ test "whatever rows are added at the bottom, a closed month stays as it was" (st
     close = rows.first_items(size + 1).last_where(row => row.kind is :close) else continue
     last = show_month(close.month.number)
     expect booked_through(valued, last) == booked_through(final, last)
+  }
+}
+
+test "no replacement or void changes a month that was closed above it" (
+  steps: Steps,
+  changes: Changes,
+) {
+  set_time_limit(120s)
+  entries = amend(draw(steps, _ => {}), changes, _ => {})
+  final = amended_report_of(entries)
+  for size in 0..entries.size {
+    close = entries[..size].last_where(entry => entry.is_close()) else continue
+    if not is_possible(entries[..size]) { continue }
+    last = show_month(close.row.month.number)
+    expect booked_through(amended_report_of(entries[..size]), last) == booked_through(final, last)
   }
 }
 
@@ -157,6 +190,16 @@ test "a bill that misses a close costs the goods as if it had come on time" (
       }
     }
   }
+}
+
+test "an amended ledger ends up as one that was typed right" (steps: Steps, changes: Changes) {
+  set_time_limit(120s)
+  entries = amend(draw(steps, _ => {}), changes, _ => {})
+  amended = amended_report_of(entries)
+  right = report_of(typed_right(entries).filter(row => row.kind is not :close))
+  expect printed(amended, :stock) == printed(right, :stock)
+  expect printed(amended, :totals) == printed(right, :totals)
+  expect final_roundings_without_lines(amended) == final_roundings_without_lines(right)
 }
 
 // Lines are often alike here, so that their shares tie, and some are free.
