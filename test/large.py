@@ -4,6 +4,7 @@ import calendar
 import csv
 import os
 import random
+import resource
 import subprocess
 from decimal import Decimal
 
@@ -83,3 +84,48 @@ with open("ledger.csv") as ledger, open("first_year.csv", "w") as first_year:
     first_year.write("".join(ledger.read().partition("2024-12-31,close,,,,,,\n")[:2]))
 
 assert table("first_year.csv", "months") == [row for row in months if row["Month"] < "2025"]
+
+
+def write_mistyped(lines, file):
+    """Mistypes or doubles a fifth of the purchases, and puts each right after its month's close.
+
+    Returns the lines of each amendment's named row and its own."""
+    print(lines[0], "id,replaces", sep=",", file=file)
+    rows, waiting, amended = [], [], []
+    for line in lines[1:]:
+        cells = line.split(",")
+        luck = random.random() if cells[1] == "purchase" else 1
+        if luck < 0.15:
+            waiting.append((len(rows) + 2, line))
+            cells[5] = str(10 * Decimal(cells[5]))
+        elif luck < 0.2:
+            rows.append(f"{line},,")
+            waiting.append((len(rows) + 2, f"{cells[0]},void,,,,,,"))
+        rows.append(f"{','.join(cells)},{len(rows) + 2},")
+        while cells[1] == "close" and waiting:
+            named, right = waiting.pop()
+            amended += [named, len(rows) + 2]
+            rows.append(f"{right},,{named}")
+    print(*rows, sep="\n", file=file)
+    return amended
+
+
+def timed_stock(ledger):
+    before = resource.getrusage(resource.RUSAGE_CHILDREN).ru_utime
+    return table(ledger, "stock"), resource.getrusage(resource.RUSAGE_CHILDREN).ru_utime - before
+
+
+# Thousands of amendments give the stock of the ledger that was typed right, in about its time.
+with open("ledger.csv") as ledger, open("right.csv", "w") as right, open("typed.csv", "w") as typed:
+    lines = [line.strip() for line in ledger if ",sale,last," not in line]
+    print(*lines, sep="\n", file=right)
+    amended = write_mistyped(lines, typed)
+
+assert len(amended) > 2 * 3000, len(amended)
+assert [int(row["Line"]) for row in table("typed.csv", "amendments")] == amended
+right_stock, right_seconds = timed_stock("right.csv")
+stock, seconds = timed_stock("typed.csv")
+assert stock == right_stock
+
+# This leaves room for a busy machine.
+assert seconds < 3 * right_seconds, (seconds, right_seconds)
