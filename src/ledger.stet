@@ -162,7 +162,12 @@ pub fn Ledger.above(self, line: Int) -> Counted {
   claim result.charges == @charges.filter(charge => @counted_above(charge.line, line))
 
   var named = Set<Int>()
-  for amendment in @amendments {
+  for at, amendment in @amendments {
+    invariant every row_line: Int {
+      named.has(row_line)
+        == @amendments[..at].any(each => each.was.line() == row_line and each.now.line() < line)
+    }
+
     if amendment.now.line() < line { named.add(amendment.was.line()) }
   }
 
@@ -197,15 +202,54 @@ pub proof fn later_rows_were_not_known(
 
   claim after.above(line) == before.above(line)
 
-  permutation_filter(after.movements, before.movements + new_movements, m => m.line < line)
-  filter_join(before.movements, new_movements, m => m.line < line)
-  filter_none(new_movements, m => m.line < line)
-  filter_none(new_charges, c => c.line < line)
-  permutation_sorted(
-    after.movements.filter(m => m.line < line),
-    before.movements.filter(m => m.line < line),
+  prove every row_line: Int {
+    after.counted_above(row_line, line) == before.counted_above(row_line, line)
+  }
+
+  keeps_the_same(
+    before.movements,
+    after.movements,
+    new_movements,
+    m => before.counted_above(m.line, line),
+    m => after.counted_above(m.line, line),
     (a, b) => comes_first(a, b),
   )
+  keeps_the_same(
+    before.charges,
+    after.charges,
+    new_charges,
+    c => before.counted_above(c.line, line),
+    c => after.counted_above(c.line, line),
+    (a, b) => is_spread_first(a, b),
+  )
+}
+
+// Sorting some rows in among others changes nothing for a filter that leaves them out.
+proof fn keeps_the_same<T: Exact>(
+  before: [T],
+  after: [T],
+  added: [T],
+  kept_before: fn(T) -> Bool,
+  kept_after: fn(T) -> Bool,
+  is_first: fn(T, T) -> Bool,
+) {
+  require is_permutation(after, before + added)
+  require every row in after { kept_after(row) == kept_before(row) }
+  require every row in added { not kept_before(row) }
+  require after.filter(kept_after).sorted(is_first)
+  require every j in 0..before.size {
+    every i in 0..j {
+      is_first(before[i], before[j]) or identical(before[i], before[j])
+    }
+  }
+
+  claim identical(after.filter(kept_after), before.filter(kept_before))
+
+  filter_same(after, kept_after, kept_before)
+  permutation_filter(after, before + added, kept_before)
+  filter_join(before, added, kept_before)
+  filter_none(added, kept_before)
+  permutation_sorted(after.filter(kept_before), before.filter(kept_before), is_first)
 }
 
 // A mistake in the ledger, in words for the person who keeps it.
