@@ -33,9 +33,7 @@ pub fn amendment_rows(amendments: [Amendment]) -> List<List<Text>> {
   claim lists_amendments(result, amendments)
 
   var rows = List<List<Text>>()
-  for at, amendment in amendments {
-    invariant lists_amendments(rows, amendments[..at])
-
+  for amendment in amendments {
     last_close = if amendment.last_close is some(month) { "{month}" } else { "none" }
     rows.push(version_row(last_close, "was", amendment.was))
     rows.push(version_row(last_close, "now", amendment.now))

@@ -202,10 +202,6 @@ pub proof fn later_rows_were_not_known(
 
   claim after.above(line) == before.above(line)
 
-  prove every row_line: Int {
-    after.counted_above(row_line, line) == before.counted_above(row_line, line)
-  }
-
   keeps_the_same(
     before.movements,
     after.movements,
