@@ -22,6 +22,7 @@ It's a UTF-8 CSV file with a header. Columns may come in any order, and others, 
 | `supplier_return` | the original shipment | yes | yes | the refund | | |
 | `charge` | the shipment | | | the bill, or negative for a credit | | `weight` or `value` |
 | `close` | | | | | | |
+| `void` | | | | | | |
 
 Amounts have up to two decimal places, and quantities and weights three. A number with an exponent, such as 1.23457E+11, is refused, since it may have lost digits. Enter opening stock as a purchase.
 
@@ -54,25 +55,56 @@ Only those two totals are compared, so **these edits can go unnoticed:**
 - one to the open months, or to months whose `close` has no figures
 - deleting the last `close`, emptying a `close`'s three cells, or changing them to match
 
+## Putting a row right
+Don't edit a row that's above a `close`. Give it an `id`, and add a row at the bottom that names that id in `replaces`. Both columns are optional. An id is any text, and changes no figure.
+
+Here tea was entered at 5000.00 for 500.00, which came to light after January's close:
+
+    date,kind,ref,item,quantity,amount,weight,basis,id,replaces
+    2026-01-05,purchase,S1,tea,100,5000.00,,,P1,
+    2026-01-05,purchase,S1,coffee,100,1000.00,,,,
+    2026-01-09,charge,S1,,,300.00,,value,,
+    2026-01-20,sale,I1,tea,60,,,,,
+    2026-01-31,close,,,,,,,,
+    2026-02-03,sale,I2,tea,10,,,,,
+    2026-01-05,purchase,S1,tea,100,500.00,,,,P1
+
+January stays as it was booked. The freight is spread again and the sales are costed again, and the difference is booked in February:
+
+    Method        Book in  For      Item    Purchases  Charges  Cost of goods sold     Stock
+    oldest first  2026-02  2026-01  coffee       0.00   150.00                0.00    150.00
+    oldest first  2026-02  2026-01  tea      -4500.00  -150.00            -2790.00  -1860.00
+
+[example/amended.csv](example/amended.csv) has those rows, with January's booked figures, and gives [example/amended_report.txt](example/amended_report.txt).
+
+- **A replacement** is a purchase, sale, return or charge that has `replaces`. Write it out in full. Any cell may differ, even the kind. It counts on its own date, so **give it the date on which the thing happened,** and not today's.
+- **A `void`** cancels the row that it names, such as an invoice that was entered twice. It has just a `date`, which affects no cost, `replaces`, and an `id` if you like.
+- `replaces` has to match just one row above, which isn't a `close`, a `void`, or already replaced or voided. To change a row again, give its replacement a new id, and name that.
+- The rows that still count have to be possible together at each `close` and at the end. So if you void a shipment's only purchase, void its charges too.
+
 ## The tables
 - `stock`: each item's closing quantity, and its value under both methods.
 - `totals`: purchases (less refunds) and charges, beside the cost of goods sold and the closing stock.
 - `months`: each month as it was booked. "Late costs" are purchases and charges that belong to closed months, and "COGS correction" is the change in those months' cost of goods sold.
 - `corrections`: what to book and when, for each closed month and item.
 - `roundings`: each share that was rounded, with its line in the ledger. Those of the `final` recalculation come first. Then come those made in working out each `close`, marked with its month, unless a final row or an earlier close's says the same. The full report only counts these.
+- `amendments`: two rows for each replacement or void, in the order entered. The named row is `was`, and the new one is `now`. "Last close" is the month of the last `close` above the new row. The full report only counts these too, if there are any.
 
-On our test machine, 108,000 rows with 36 closes take 8 s and 220 MB, and a million rows with 12 closes take 43 s and 1.6 GB. Time grows with rows times closes.
+On our test machine, 108,000 rows with 36 closes take 8 s and 220 MB, and a million rows with 12 closes take 43 s and 1.6 GB. Time grows with rows times closes. Putting 3,500 rows right, each just after its own close, adds about a tenth. An amendment to a much older row costs more, as a very late bill does, since each later share of its item is worked out and listed again: 3,600 spread over all the earlier months add about a third with 1,000 items, and triple the time and memory with 20.
 
 ## What's proved
-The proofs start at the rows as they were read, and stop at the cells of the tables. They hold under both methods, for every ledger that gets a report. The numbers are those of the rules in [NOTES.md](NOTES.md).
+The proofs start at the rows as they were read, and stop at the cells of the tables. They hold under both methods, for every ledger that gets a report, and speak of the rows that still count. The numbers are those of the rules in [NOTES.md](NOTES.md).
 
 1. **Nothing is lost.** Purchases, less refunds, plus charges equal the cost of goods sold plus remaining stock, to the cent. Each entry in the books balances too, corrections included.
 2. **No units, no value.** An item has the units that came in less those that went out. With none left it has no value, and no item has a negative quantity or value. Units that leave a receipt, or the average's pool, take their share of its value to the nearest cent.
-3. **Closed months stay closed.** For each item and month, all that's booked in the months up to a `close` comes to just what was worked out from the rows above that `close`, whatever is entered later. A row with a later line isn't among those, whatever its date. Of the bills among them, just those count whose shipment has a purchase in the months being closed, and has some value or weight above the `close` to spread them by. Every correction is booked in a month that a close left as the first open one. That two separate runs print a closed month alike is only tested, since it also rests on the CSV reader and on Python giving the same answers.
+3. **Closed months stay closed.** For each item and month, all that's booked in the months up to a `close` comes to just what was worked out from the rows above that `close`, whatever is entered later. A row with a later line isn't among those, whatever its date, and a replacement or void with a later line takes none of them away. Of the bills among them, just those count whose shipment has a purchase in the months being closed, and has some value or weight above the `close` to spread them by. Every correction is booked in a month that a close left as the first open one. That two separate runs print a closed month alike is only tested, since it also rests on the CSV reader and on Python giving the same answers.
 4. **A charge falls on its own shipment.** In the final costs, only that shipment's purchases bear it, by their weights or prices. Each purchase's price and share go to its own item, in the month of its date. That the shares are fair and add up is checked on every call, as below.
 5. **A late bill is costed like any other.** The final costs come from one replay of all the goods with all the bills, which is given none of the closes. For each item and month, the books with their corrections come to just that replay. That moving a bill in the file changes no final cost is only tested.
 6. **No rounding is dropped.** The `roundings` table begins with each rounded share of the final recalculation, once and with its amount. Each rounded share behind a closed month is in it too, and it has nothing else. A row's method, "As of", line, item and unrounded digits are only tested. So are the order of a close's rows, which repeats are left out, the count in the full report, and that a charge's shares, which are listed once, are the same under both methods.
 7. **What a close recorded still holds.** A `close`'s booked figures are checked on every run, and there's no report whose months table disagrees with them. That check only refuses a ledger over a `close` that differs, and names the first. The figures in its message are only tested, and so is that the booked cells change no table.
+8. **An amended row stops counting.** The final costs come from just the rows that no replacement or void names, in order of date and then of place. Finding the row that an id names, and passing its place to the replacement, are only tested. So is that the result is that of a ledger typed right in the first place.
+9. **A close knows only the amendments above it.** This is part of 3.
+10. **Every amendment is listed.** The `amendments` table has just two rows for each replacement or void that was read, in order, with the line and the amount of the named row and of the new one. Its other cells, and the count in the full report, are only tested.
 
 The amounts in the other tables are proved to be those in the books. Each month's row adds up, and opens where the one before it closed. Its late costs and its COGS correction are the sums of the `corrections` rows that are booked in it. The items' values add up to the closing stock in `totals`.
 
@@ -85,4 +117,4 @@ The amounts in the other tables are proved to be those in the books. Each month'
 - which way half a cent goes, and which lines get a charge's spare cents
 - the stock table's list of items and their printed quantities, the headings, the layout as text or CSV, and the exit codes
 
-For generated ledgers, every cell of every table is compared with an independent model, in src/model.tests. Other tests in src/report.tests add rows below a close, move a bill across one, and add up the printed tables. src/closes.tests sorts and edits ledgers whose closes have figures. test/large.py runs the built program on three years of trade, and test/growth.py checks that its time grows in step with each kind of row.
+For generated ledgers, every cell of every table is compared with an independent model, in src/model.tests and src/model_entries.tests. Other tests in src/report.tests add rows, replacements and voids below a close, move a bill across one, compare an amended ledger with one that was typed right, and add up the printed tables. src/closes.tests sorts and edits ledgers whose closes have figures. test/large.py runs the built program on three years of trade, with and without amendments, and test/growth.py checks that its time grows in step with each kind of row.
