@@ -56,7 +56,7 @@ Only those two totals are compared, so **these edits can go unnoticed:**
 - deleting the last `close`, emptying a `close`'s three cells, or changing them to match
 
 ## Putting a row right
-Don't edit a row that's above a `close`. Give it an `id`, and add a row at the bottom that names that id in `replaces`. Both columns are optional. An id is any text, and changes no figure.
+To put a row right without rewriting a closed month, give it an `id`, and add a row at the bottom that names that id in `replaces`. Both columns are optional. An id is any text, and changes no figure.
 
 Here tea was entered at 5000.00 for 500.00, which came to light after January's close:
 
