@@ -1,11 +1,11 @@
 # Notes
 
 ## Open questions
-None.
+- **Should `--month` have a way to show a closed month with its later corrections?** The ticket counts a purchase's charges "whatever the bill's date", and doesn't mention closes. Counting a bill or another row that's entered below a month's `close` would change that month's figures, against rules 3, 7 and 9. So a closed month is listed as it was booked, and those rows first show in the list for the month in which they're booked.
 
 ## Rules that must always hold
 1. Purchases and charges equal the cost of goods sold plus remaining stock, to the cent, under both methods.
-2. An item with no units left has no value left, and no item is worth less than nothing.
+2. An item with no units left has no value left, at the ledger's end or at any month's, and no item is worth less than nothing.
 3. A closed month's figures never change. Corrections to it appear in the first open month.
 4. A charge is spread in full, and each line of its shipment bears its fair share, to within a cent.
 5. A late bill ends up costing the goods, sold or not, just as if it had come on time.
@@ -39,6 +39,7 @@ None.
 - Messages and the roundings table give a replacement's own line.
 - `replaces` is matched against every row above, including closes, voids and rows that no longer count. So a replacement that repeats its named row's id can't itself be named until it's given another.
 - An item with no rows left leaves the stock table, and what was booked for it in closed months is reversed.
+- `--month` lists a closed month from the rows that counted at the first `close` that covers it, and an open month from those that count in the end. So its values add up to that month's Closing in the months table.
 - The months table leaves out months in which nothing was booked.
 - Python works out just the shares, which are all that can round. Stet reads, adds and subtracts whole cents.
 - CSV output has no byte-order mark.
