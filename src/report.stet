@@ -16,12 +16,13 @@ pub type Section = stock | totals | months | corrections | roundings | amendment
 pub type Report { fifo: Books, average: Books, amendments: List<Amendment> }
   claim @fifo.method is :fifo and @average.method is :average
   claim @fifo.close_roundings.size == @average.close_roundings.size
+  claim have_same_units(@fifo.latest.items, @average.latest.items)
 
-  // The stock table has one quantity for both methods.
-  claim @fifo.latest.items.keys() == @average.latest.items.keys()
-  claim every name, item in @fifo.latest.items {
-    @average.latest.items.get(name)?.stock.quantity() == item.stock.quantity()
-  }
+// The stock table has one quantity for both methods.
+spec fn have_same_units(fifo: Map<Text, Item>, average: Map<Text, Item>) -> Bool {
+  fifo.keys() == average.keys()
+    and every name, item in fifo { average.get(name)?.stock.quantity() == item.stock.quantity() }
+}
 
 pub fn Report.of(book: Ledger) -> Report {
   // All that's proved of the books holds of the report's, for this very ledger.
@@ -68,7 +69,10 @@ pub fn Report.summary(self) -> Text {
 }
 
 pub fn Report.table(self, section: Section) -> Table {
-  claim if section is :stock { @shows_stock(result.rows) }
+  claim if section is :stock {
+    shows_stock(result.rows, @fifo.latest.items, @average.latest.items)
+  }
+
   claim if section is :totals {
     result.rows.size == 2
       and shows_totals(result.rows[0], @fifo)
@@ -101,12 +105,7 @@ pub fn Report.table(self, section: Section) -> Table {
   claim if section is :amendments { lists_amendments(result.rows, @amendments) }
 
   match section {
-    :stock => Table {
-      title: "Closing stock",
-      labels: ["Item"],
-      figures: ["Quantity", "Oldest first", "Moving average"],
-      rows: @stock_rows(),
-    }
+    :stock => stock_table("Closing stock", @fifo.latest.items, @average.latest.items)
     :totals => Table {
       title: "Totals",
       labels: ["Method"],
@@ -142,24 +141,25 @@ pub fn Report.table(self, section: Section) -> Table {
   }
 }
 
-fn Report.stock_rows(self) -> List<List<Text>> {
-  claim @shows_stock(result)
+fn stock_table(title: Str, fifo: Map<Text, Item>, average: Map<Text, Item>) -> Table {
+  proved require have_same_units(fifo, average)
+  claim shows_stock(result.rows, fifo, average)
 
-  names = @fifo.latest.items.keys().sorted()
-  proof sum_by_name(@fifo.latest.items, names)
-  proof sum_by_name(@average.latest.items, names)
+  names = fifo.keys().sorted()
+  proof sum_by_name(fifo, names)
+  proof sum_by_name(average, names)
   var rows = List<List<Text>>()
   for at, name in names {
-    invariant every cells in rows { @shows_item(cells) }
+    invariant every cells in rows { shows_item(cells, fifo, average) }
     invariant rows.sum(cells => amount_in(cells.get(2) else ""))
-      == names[..at].sum(each => value_of(@fifo.latest.items, each))
+      == names[..at].sum(each => value_of(fifo, each))
     invariant rows.sum(cells => amount_in(cells.get(3) else ""))
-      == names[..at].sum(each => value_of(@average.latest.items, each))
+      == names[..at].sum(each => value_of(average, each))
 
-    rows.push(@stock_row(name))
+    rows.push(stock_row(name, fifo, average))
   }
 
-  rows
+  Table { title, labels: ["Item"], figures: ["Quantity", "Oldest first", "Moving average"], rows }
 }
 
 spec fn value_of(items: Map<Text, Item>, name: Str) -> Money {
@@ -171,17 +171,16 @@ proof fn sum_by_name(items: Map<Text, Item>, names: [Text]) {
   claim names.sum(name => value_of(items, name)) == items.values().sum(item => item.stock.value())
 }
 
-fn Report.stock_row(self, item: Str) -> List<Text> {
-  claim @shows_item(result) and result[0] == item
+fn stock_row(item: Str, fifo: Map<Text, Item>, average: Map<Text, Item>) -> List<Text> {
+  proved require have_same_units(fifo, average)
+  claim shows_item(result, fifo, average) and result[0] == item
 
   // With no units left, it's worth nothing under either method.
-  claim if @fifo.latest.items.get(item)?.stock.quantity() == 0 {
-    shows(result[2], 0) and shows(result[3], 0)
-  }
+  claim if fifo.get(item)?.stock.quantity() == 0 { shows(result[2], 0) and shows(result[3], 0) }
 
-  fifo = @fifo.latest.items[item].stock.on_hand()
-  average = @average.latest.items[item].stock.on_hand()
-  [item, show_quantity(fifo.quantity), "{fifo.value}", "{average.value}"]
+  oldest_first = fifo[item].stock.on_hand()
+  averaged = average[item].stock.on_hand()
+  [item, show_quantity(oldest_first.quantity), "{oldest_first.value}", "{averaged.value}"]
 }
 
 fn totals_row(kept: Books) -> List<Text> {
@@ -288,19 +287,19 @@ spec fn shows(cell: Str, amount: Money) -> Bool {
 
 spec fn amount_in(cell: Str) -> Money { Money.read(cell) else 0 }
 
-// Each row has its item's values, and they add up to the closing stock in the totals.
-spec fn Report.shows_stock(self, rows: [List<Text>]) -> Bool {
-  (every cells in rows { @shows_item(cells) })
+// Each row has its item's values, and they add up to the value of all the items.
+spec fn shows_stock(rows: [List<Text>], fifo: Map<Text, Item>, average: Map<Text, Item>) -> Bool {
+  (every cells in rows { shows_item(cells, fifo, average) })
     and rows.sum(cells => amount_in(cells.get(2) else ""))
-      == @fifo.latest.items.values().sum(item => item.stock.value())
+      == fifo.values().sum(item => item.stock.value())
     and rows.sum(cells => amount_in(cells.get(3) else ""))
-      == @average.latest.items.values().sum(item => item.stock.value())
+      == average.values().sum(item => item.stock.value())
 }
 
-spec fn Report.shows_item(self, cells: [Text]) -> Bool {
+spec fn shows_item(cells: [Text], fifo: Map<Text, Item>, average: Map<Text, Item>) -> Bool {
   cells.size == 4
-    and shows(cells[2], value_of(@fifo.latest.items, cells[0]))
-    and shows(cells[3], value_of(@average.latest.items, cells[0]))
+    and shows(cells[2], value_of(fifo, cells[0]))
+    and shows(cells[3], value_of(average, cells[0]))
 }
 
 spec fn shows_totals(cells: [Text], kept: Books) -> Bool {
