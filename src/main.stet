@@ -1,10 +1,11 @@
-// stockcost LEDGER [--table NAME [--csv]]
+// stockcost LEDGER [--table NAME [--csv] [--month YYYY-MM]]
 import cli
 import io
 import system
+import time { YearMonth }
 import ./ledger { Mistake }
 import ./ledger_csv
-import ./report { Report, Section }
+import ./report { Report, Section, stock_at }
 import ./shares { WrongAnswer }
 
 // Values stock oldest first and by moving average, with late charges carried through to goods sold.
@@ -14,16 +15,26 @@ data Options {
   file: cli.File,
   section: Section?,  // print just this table
   csv: Bool,          // print it as CSV
-} where not csv or section is not none, "--csv needs --table"
+  month: YearMonth?,  // with --table stock, list the stock at the end of this month
+}
+  where month is none or section == :stock, "--month needs --table stock",
+    not csv or section is not none, "--csv needs --table"
 
-Options is cli.Cli { file as "LEDGER", section as "--table" }
+Options is cli.Cli {
+  file as "LEDGER", section as "--table", month as "--month YYYY-MM"
+}
 
 fn run(options: Options) {
-  valued = Report.of(ledger_csv.parse(io.read_text(options.file.path())))
-  output = match options.section {
-    none => valued.summary()
-    some(section) if options.csv => valued.table(section).as_csv()
-    some(section) => valued.table(section).as_text()
+  book = ledger_csv.parse(io.read_text(options.file.path()))
+  output = if options.section is some(section) {
+    shown = match options.month {
+      none => Report.of(book).table(section)
+      some(month) => stock_at(month, book)
+    }
+
+    if options.csv { shown.as_csv() } else { shown.as_text() }
+  } else {
+    Report.of(book).summary()
   }
 
   io.with_stdout(print => print(output))

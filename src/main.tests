@@ -89,6 +89,77 @@ test "a price that's put right after a close is corrected, and the report counts
   })
 }
 
+test "the stock is listed at the end of any month" with scenarios {
+  with_tool(() => {
+    write_file("trade", csv_of([
+      "2026-01-05,purchase,S1,tea,10,100.00,,",
+      "2026-01-05,purchase,S1,coffee,4,80.00,,",
+      "2026-01-12,purchase,S2,tea,10,140.00,,",
+      "2026-01-31,sale,I1,tea,5,,,",
+      "2026-02-01,sale,I2,tea,10,,,",
+      "2026-02-03,purchase,S3,rice,8,16.00,,",
+      "2026-02-10,sale,I3,coffee,4,,,",
+      "2026-04-01,customer_return,I2,tea,2,,,",
+    ]))
+    expect run_command("trade --table stock --month 2026-01").stdout.lines() == [
+      "Closing stock at 2026-01-31",
+      "Item    Quantity  Oldest first  Moving average",
+      "coffee         4         80.00           80.00",
+      "tea           15        190.00          180.00",
+    ]
+    expect run_command("trade --table stock --month 2026-03 --csv").stdout.lines() == [
+      "Item,Quantity,Oldest first,Moving average",
+      "coffee,0,0.00,0.00",
+      "rice,8,16.00,16.00",
+      "tea,5,70.00,60.00",
+    ]
+    expect run_command("trade --table stock --month 2025-12")
+      == CommandResult { stdout: "Closing stock at 2025-12-31: none\n" }
+    expect run_command("trade --table stock --month 0000-01 --csv")
+      == CommandResult { stdout: "Item,Quantity,Oldest first,Moving average\n" }
+    expect run_command("trade --table stock --month 9999-12 --csv")
+      == run_command("trade --table stock --csv")
+    expect run_command("trade --table stock --month 2028-02").stdout
+      .starts_with("Closing stock at 2028-02-29\n")
+  })
+}
+
+test "a mistake after the month that's named gives no list" with scenarios {
+  with_tool(() => {
+    write_file("wrong", booked_csv_of([
+      "2026-01-05,purchase,S1,tea,10,100.00,,,,,",
+      each(
+        "2026-02-10,sale,I1,tea,11,,,,,,",
+        "2026-02-10,charge,S2,,,5.00,,value,,,",
+        "2026-02-28,close,,,,,,,moving average,0.00,99.00",
+      ),
+    ]))
+    refused = run_command("wrong --table stock --month 2026-01")
+    expect refused.exit_code == 1 and refused.stdout == "" and refused.stderr.contains("line 3")
+    expect refused == run_command("wrong --table stock")
+  })
+}
+
+test "--month needs --table stock" with scenarios {
+  with_tool(() => {
+    expect run_command("in --month 2026-01{each("", " --csv", " --table totals")}")
+      == CommandResult {
+        exit_code: 2,
+        stderr: "stockcost: --month needs --table stock (see --help)\n",
+      }
+  })
+}
+
+test "--month needs a real month, written in full" with scenarios {
+  with_tool(() => {
+    month = each("2026-13", "2026-00", "2026-1", "26-01", "2026-01-31", "January", "")
+    expect run_command("in --table stock --month={month}") == CommandResult {
+      exit_code: 2,
+      stderr: "stockcost: --month must be a year and month, such as 2026-01 (see --help)\n",
+    }
+  })
+}
+
 test "a wrong answer from Python gives no report" with scenarios {
   Decimals.spread.answer_next([])
   with_tool(() => {

@@ -1,4 +1,5 @@
 // What the accountant gets: the books under both methods, as tables.
+import time { YearMonth }
 import ./amendments { amendment_rows, lists_amendments }
 import ./answer_cache { AnswerCache }
 import ./books { Books, Entry }
@@ -7,6 +8,7 @@ import ./decimals { Decimals, Money }
 import ./flows { Flow }
 import ./items { Item }
 import ./ledger { Amendment, Ledger, Method, show_quantity }
+import ./month_end { MonthEnd, known_for }
 import ./months { Statement, corrections, statements }
 import ./shares { Rounding }
 import ./tables { Table }
@@ -40,11 +42,23 @@ pub fn Report.of(book: Ledger) -> Report {
     }
   }
 
+  with Decimals = AnswerCache() { checked_report(book) }
+}
+
+fn checked_report(book: Ledger) -> Report {
+  fifo = Books.of(book, :fifo)
+  average = Books.of(book, :average)
+  check_booked(book.closes, statements(fifo), statements(average))
+  Report { fifo, average, amendments: book.amendments }
+}
+
+// The stock table at the end of a month's last day.
+pub fn stock_at(month: YearMonth, book: Ledger) -> Table {
   with Decimals = AnswerCache() {
-    fifo = Books.of(book, :fifo)
-    average = Books.of(book, :average)
-    check_booked(book.closes, statements(fifo), statements(average))
-    Report { fifo, average, amendments: book.amendments }
+    // This refuses a mistake in any month, and leaves every share that's needed in the cache.
+    _ = checked_report(book)
+    end = MonthEnd.of(month, known_for(month, book))
+    stock_table("Closing stock at {month.last_day()}", end.fifo.items, end.average.items)
   }
 }
 
