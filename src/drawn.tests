@@ -1,9 +1,11 @@
 // Builds ledgers from generated rows, and reads back what the program prints for them.
 import csv
+import time { YearMonth }
+import ./ledger { Ledger }
 import ./ledger_csv
-import ./model { Cents, Day, Few, Item, Measure, Month, Ref, Row, RowKind, is_valid }
+import ./model { Cents, Day, Few, Item, Measure, Month, Ref, Row, RowKind, is_valid, show_month }
 import ./model_entries { Entered, entries_of, is_possible, standing }
-import ./report { Report, Section }
+import ./report { Report, Section, stock_at }
 import ./samples { amended_csv_of, ledger_of }
 
 // A row, and how far above the bottom of the ledger it goes. So a bill or a sale may be entered
@@ -97,12 +99,20 @@ fn retyped(row: Row, cell: Cell) -> Row {
   }
 }
 
-pub fn amended_report_of(entries: [Entered]) -> Report {
+fn amended_ledger_of(entries: [Entered]) -> Ledger {
   lines = List.filled_by(entries.size, at => entries[at].as_csv(at))
-  Report.of(ledger_csv.parse(amended_csv_of([lines.join("\n")])))
+  ledger_csv.parse(amended_csv_of([lines.join("\n")]))
 }
+
+pub fn amended_report_of(entries: [Entered]) -> Report { Report.of(amended_ledger_of(entries)) }
 
 // A table's cells as `--csv` prints them, without the headings.
 pub fn printed(valued: Report, section: Section) -> List<List<Text>> {
   copy csv.rows(valued.table(section).as_csv(), ',')[1..]
+}
+
+// The same, of the stock at the end of one of the model's months.
+pub fn printed_at(month: Int, entries: [Entered]) -> List<List<Text>> {
+  named = YearMonth.parse(show_month(month)) else panic("it's a month")
+  copy csv.rows(stock_at(named, amended_ledger_of(entries)).as_csv(), ',')[1..]
 }

@@ -38,8 +38,14 @@ fn change(was: [Int; 4], now: [Int; 4]) -> List<Int> { List.filled_by(4, at => n
 fn line(labels: List<Text>, cents: [Int]) -> List<Text> { labels + cents.map(show_cents) }
 
 pub fn stock_rows(entries: [Entered]) -> List<List<Text>> {
-  fifo = effects(entries, end_of_time, false)
-  average = effects(entries, end_of_time, true)
+  stock_after(effects(entries, end_of_time, false), effects(entries, end_of_time, true))
+}
+
+pub fn stock_rows_at(month: Int, entries: [Entered]) -> List<List<Text>> {
+  stock_after(as_booked(entries, month, false), as_booked(entries, month, true))
+}
+
+fn stock_after(fifo: [Effect], average: [Effect]) -> List<List<Text>> {
   Item.all.filter(item => fifo.any(effect => effect.item == item)).map(item => {
     units = fifo.filter(effect => effect.item == item).sum(effect => effect.units)
     line(

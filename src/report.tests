@@ -1,6 +1,6 @@
 // What has to be true of every report. Each test reads the printed tables of generated ledgers.
 import csv
-import ./drawn { Changes, Steps, amend, amended_report_of, draw, printed, report_of }
+import ./drawn { Changes, Steps, amend, amended_report_of, draw, printed, printed_at, report_of }
 import ./ledger { Basis, Method, Mistake }
 import ./model { Cents, Measure, Month, Row, is_valid, show_month }
 import ./model_entries { Entered, entries_of, is_possible, typed_right }
@@ -328,6 +328,45 @@ test "the printed tables add up, and agree with each other" (steps: Steps) {
       balance,
     ]
     expect column_sum(stock, 2 + at) == balance
+  }
+}
+
+// These come before, among, between and after the months that can have rows.
+const listed_months: [Int] = [9, 10, 11, 12, 13, 14, 22, 23]
+
+test "each month's list agrees with the model, and with the months table" (
+  steps: Steps,
+  changes: Changes,
+) {
+  set_time_limit(120s)
+  entries = amend(draw(steps, _ => {}), changes, _ => {})
+  months = printed(amended_report_of(entries), :months)
+  for month in listed_months {
+    stock = printed_at(month, entries)
+    expect stock == model_report.stock_rows_at(month, entries)
+    for cells in stock {
+      if cells[1] == "0" { expect cells[2..] == ["0.00", "0.00"] }
+    }
+
+    for at, method in Method.all {
+      latest =
+        months.last_where(cells => cells[0] == method.title and cells[1] <= show_month(month))
+      expect column_sum(stock, 2 + at) == (latest.map(cells => money(cells[9])) else 0)
+    }
+  }
+}
+
+test "nothing that's entered below a close changes a closed month's list" (
+  steps: Steps,
+  changes: Changes,
+) {
+  set_time_limit(120s)
+  entries = amend(draw(steps, _ => {}), changes, _ => {})
+  for at, entry in entries {
+    if not (entry.is_close() and is_possible(entries[..at + 1])) { continue }
+    for month in listed_months.filter(month => month <= entry.row.month.number) {
+      expect printed_at(month, entries) == printed_at(month, entries[..at + 1])
+    }
   }
 }
 

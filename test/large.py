@@ -41,8 +41,8 @@ def write_ledger(file):
     return spent
 
 
-def table(ledger, name):
-    command = [os.environ["PROGRAM"], ledger, "--table", name, "--csv"]
+def table(ledger, name, *options):
+    command = [os.environ["PROGRAM"], ledger, "--table", name, "--csv", *options]
     return list(csv.DictReader(subprocess.check_output(command, text=True).splitlines()))
 
 
@@ -110,9 +110,10 @@ def write_mistyped(lines, file):
     return amended
 
 
-def timed_stock(ledger):
+def timed_stock(ledger, *options):
     before = resource.getrusage(resource.RUSAGE_CHILDREN).ru_utime
-    return table(ledger, "stock"), resource.getrusage(resource.RUSAGE_CHILDREN).ru_utime - before
+    rows = table(ledger, "stock", *options)
+    return rows, resource.getrusage(resource.RUSAGE_CHILDREN).ru_utime - before
 
 
 # Thousands of amendments give the stock of the ledger that was typed right, in about its time.
@@ -129,3 +130,10 @@ assert stock == right_stock
 
 # This leaves room for a busy machine.
 assert seconds < 3 * right_seconds, (seconds, right_seconds)
+
+# The last closed month's list adds up to its Closing, and takes about as long as the stock table.
+december, december_seconds = timed_stock("ledger.csv", "--month", "2026-12")
+assert len(december) == ITEMS, len(december)
+sums = [sum(Decimal(row[name]) for row in december) for name in ["Oldest first", "Moving average"]]
+assert sums == [Decimal(row["Closing"]) for row in months if row["Month"] == "2026-12"], sums
+assert december_seconds < 3 * right_seconds, (december_seconds, right_seconds)
