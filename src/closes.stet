@@ -5,7 +5,7 @@ import ./ledger { Close, Mistake }
 import ./months { Statement }
 
 // A month is newly closed by the first close that doesn't leave it open.
-spec fn newly_closes(closes: [Close], at: Int, month: YearMonth) -> Bool {
+pub spec fn newly_closes(closes: [Close], at: Int, month: YearMonth) -> Bool {
   month < closes[at].first_open and every earlier in 0..at { closes[earlier].first_open <= month }
 }
 

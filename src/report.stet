@@ -8,8 +8,9 @@ import ./decimals { Decimals, Money }
 import ./flows { Flow }
 import ./items { Item }
 import ./ledger { Amendment, Ledger, Method, show_quantity }
-import ./month_end { MonthEnd, known_for }
+import ./month_end { MonthEnd, dated_through, known_for }
 import ./months { Statement, corrections, statements }
+import ./replay { items_in, units_left }
 import ./shares { Rounding }
 import ./tables { Table }
 
@@ -54,6 +55,28 @@ fn checked_report(book: Ledger) -> Report {
 
 // The stock table at the end of a month's last day.
 pub fn stock_at(month: YearMonth, book: Ledger) -> Table {
+  spec goods = dated_through(month, known_for(month, book))
+
+  // There's no list unless the whole ledger gets its report.
+  claim if succeeds { checked_report(book) returned _ }
+
+  // It has each item that had come by then, once, with its values.
+  claim if succeeds { is_permutation(names_in(result.rows), items_in(goods)) }
+  claim if succeeds {
+    any MonthEnd.of(named, known) returned end {
+      named == month
+        and known == known_for(month, book)
+        and shows_stock(result.rows, end.fifo.items, end.average.items)
+    }
+  }
+
+  // An item with no units at the month's end has no value in the list.
+  claim if succeeds {
+    every cells in result.rows {
+      if units_left(goods, cells[0]) == 0 { shows(cells[2], 0) and shows(cells[3], 0) }
+    }
+  }
+
   with Decimals = AnswerCache() {
     // This refuses a mistake in any month, and leaves every share that's needed in the cache.
     _ = checked_report(book)
@@ -158,6 +181,8 @@ pub fn Report.table(self, section: Section) -> Table {
 fn stock_table(title: Str, fifo: Map<Text, Item>, average: Map<Text, Item>) -> Table {
   proved require have_same_units(fifo, average)
   claim shows_stock(result.rows, fifo, average)
+  claim is_permutation(names_in(result.rows), fifo.keys())
+  claim every cells in result.rows { is_worthless_if_gone(cells, fifo) }
 
   names = fifo.keys().sorted()
   proof sum_by_name(fifo, names)
@@ -165,6 +190,8 @@ fn stock_table(title: Str, fifo: Map<Text, Item>, average: Map<Text, Item>) -> T
   var rows = List<List<Text>>()
   for at, name in names {
     invariant every cells in rows { shows_item(cells, fifo, average) }
+    invariant every cells in rows { is_worthless_if_gone(cells, fifo) }
+    invariant names_in(rows) == names[..at]
     invariant rows.sum(cells => amount_in(cells.get(2) else ""))
       == names[..at].sum(each => value_of(fifo, each))
     invariant rows.sum(cells => amount_in(cells.get(3) else ""))
@@ -314,6 +341,15 @@ spec fn shows_item(cells: [Text], fifo: Map<Text, Item>, average: Map<Text, Item
   cells.size == 4
     and shows(cells[2], value_of(fifo, cells[0]))
     and shows(cells[3], value_of(average, cells[0]))
+}
+
+spec fn names_in(rows: [List<Text>]) -> [Text] { rows.map(cells => cells.first() else "") }
+
+spec fn is_worthless_if_gone(cells: [Text], items: Map<Text, Item>) -> Bool {
+  cells.size == 4
+    and if (items.get(cells[0])?.stock.quantity() else 0) == 0 {
+      shows(cells[2], 0) and shows(cells[3], 0)
+    }
 }
 
 spec fn shows_totals(cells: [Text], kept: Books) -> Bool {
