@@ -46,7 +46,19 @@ pub fn Report.of(book: Ledger) -> Report {
   with Decimals = AnswerCache() { checked_report(book) }
 }
 
+// Costs the whole ledger, and holds it against what its closes recorded.
 fn checked_report(book: Ledger) -> Report {
+  claim if succeeds {
+    (any Books.of(given, _) returned kept { given == book and identical(result.fifo, kept) })
+      and any Books.of(given, _) returned kept { given == book and identical(result.average, kept) }
+  }
+
+  claim if succeeds {
+    every at in 0..book.closes.size {
+      still_holds(book.closes, at, statements(result.fifo), statements(result.average))
+    }
+  }
+
   fifo = Books.of(book, :fifo)
   average = Books.of(book, :average)
   check_booked(book.closes, statements(fifo), statements(average))
@@ -57,7 +69,7 @@ fn checked_report(book: Ledger) -> Report {
 pub fn stock_at(month: YearMonth, book: Ledger) -> Table {
   spec goods = dated_through(month, known_for(month, book))
 
-  // There's no list unless the whole ledger gets its report.
+  // There's no list unless the whole ledger passes its checks.
   claim if succeeds { checked_report(book) returned _ }
 
   // It has each item that had come by then, once, with its values.

@@ -370,6 +370,22 @@ test "nothing that's entered below a close changes a closed month's list" (
   }
 }
 
+fn shares_asked_of_python() -> Int { Decimals.prorate.calls.size + Decimals.spread.calls.size }
+
+// So its roundings are among the report's, and it takes little longer.
+test "a month's list needs no share that the report doesn't work out" (
+  steps: Steps,
+  changes: Changes,
+  month: Month,
+) {
+  set_time_limit(120s)
+  entries = amend(draw(steps, _ => {}), changes, _ => {})
+  _ = amended_report_of(entries)
+  for_report = shares_asked_of_python()
+  _ = printed_at(month.number, entries)
+  expect shares_asked_of_python() - for_report == for_report
+}
+
 test "the text has the same headings and cells as the CSV" (steps: Steps) {
   valued = report_of(draw(steps, _ => {}))
   for section in Section.all {
