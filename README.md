@@ -8,6 +8,7 @@ Building needs Python 3.11 or later and a C compiler. Keep the folder `main.fore
     tmp/main example/ledger.csv
     tmp/main example/ledger.csv --table roundings
     tmp/main example/ledger.csv --table corrections --csv
+    tmp/main example/ledger.csv --table stock --month 2026-01
 
 [example/ledger.csv](example/ledger.csv) gives [example/report.txt](example/report.txt). The exit code is 1 for a mistake in the ledger, whose line is named, 2 for a wrong option or a failure to read or write, and 3 if Python's answer fails its check.
 
@@ -92,8 +93,23 @@ January stays as it was booked. The freight is spread again and the sales are co
 
 On our test machine, 108,000 rows with 36 closes take 8 s and 220 MB, and a million rows with 12 closes take 43 s and 1.6 GB. Time grows with rows times closes. Putting 3,500 rows right, each just after its own close, adds about a tenth. An amendment to a much older row costs more, as a very late bill does, since each later share of its item is worked out and listed again: 3,600 spread over all the earlier months add about a third with 1,000 items, and triple the time and memory with 20.
 
+## The stock at a month's end
+`--table stock --month 2026-01` lists the stock at the end of that month's last day, as text or with `--csv`. For the example, it prints:
+
+    Closing stock at 2026-01-31
+    Item    Quantity  Oldest first  Moving average
+    coffee       100       1150.00         1100.00
+    tea            0          0.00            0.00
+
+- It counts the purchases, sales and returns dated in that month or before, and those purchases' shares of their shipments' charges, whatever the bills' dates.
+- **A closed month is listed as it was booked.** A bill, a replacement, a void or any other row that's entered below its `close` doesn't change its list, and counts from the first open month on. So the example's late freight is in February's list, and not in January's. Open or closed, a list adds up to that month's Closing in the months table.
+- An item that was first bought later is left out, and one that had sold out has zeros.
+- Any month may be named. The whole ledger is still checked, so a mistake in a later month is refused.
+
+On our test machine, it takes up to a fifth longer than the plain stock table, and no more memory.
+
 ## What's proved
-The proofs start at the rows as they were read, and stop at the cells of the tables. They hold under both methods, for every ledger that gets a report, and speak of the rows that still count. The numbers are those of the rules in [NOTES.md](NOTES.md).
+The proofs start at the rows as they were read, and stop at the cells of the tables. They hold under both methods, for every ledger that gets a report, and speak of the rows that still count. The numbers are those of the rules in [NOTES.md](NOTES.md). What's proved of `--month` comes after them.
 
 1. **Nothing is lost.** Purchases, less refunds, plus charges equal the cost of goods sold plus remaining stock, to the cent. Each entry in the books balances too, corrections included.
 2. **No units, no value.** An item has the units that came in less those that went out. With none left it has no value, and no item has a negative quantity or value. Units that leave a receipt, or the average's pool, take their share of its value to the nearest cent.
@@ -108,6 +124,8 @@ The proofs start at the rows as they were read, and stop at the cells of the tab
 
 The amounts in the other tables are proved to be those in the books. Each month's row adds up, and opens where the one before it closed. Its late costs and its COGS correction are the sums of the `corrections` rows that are booked in it. The items' values add up to the closing stock in `totals`.
 
+**A month's list** comes from the rows above the first `close` that covers the month, or if it's open, from those that count in the end. It has each item that those rows name by the month's end, once, with its values from a replay of them up to that day. An item with no units by then has no value in it. There's no list unless the whole ledger has been costed, and what each `close` recorded still holds. It's only tested that the list adds up to the months table's Closing, and so agrees with what a `close` recorded, and that it needs no share that the full report doesn't work out, so that the `roundings` table covers it.
+
 **Checked on every call:** nothing is proved of the Python. Its share for a sale or a return has to be the nearest cent. A charge's shares have to add up to it, and each be within a cent of exact. A share has to be marked as rounded exactly when it was. If a check fails, there's no report.
 
 **Only tested,** besides the above:
@@ -115,6 +133,6 @@ The amounts in the other tables are proved to be those in the books. Each month'
 - which units each method takes, and what a return comes back at
 - the item and month that a sale's cost goes to
 - which way half a cent goes, and which lines get a charge's spare cents
-- the stock table's list of items and their printed quantities, the headings, the layout as text or CSV, and the exit codes
+- the stock table's list of items without `--month`, its printed quantities, the titles and headings, the layout as text or CSV, and the exit codes
 
-For generated ledgers, every cell of every table is compared with an independent model, in src/model.tests and src/model_entries.tests. Other tests in src/report.tests add rows, replacements and voids below a close, move a bill across one, compare an amended ledger with one that was typed right, and add up the printed tables. src/closes.tests sorts and edits ledgers whose closes have figures. test/large.py runs the built program on three years of trade, with and without amendments, and test/growth.py checks that its time grows in step with each kind of row.
+For generated ledgers, every cell of every table is compared with an independent model, in src/model.tests and src/model_entries.tests. Other tests in src/report.tests add rows, replacements and voids below a close, move a bill across one, compare an amended ledger with one that was typed right, compare each month's list with the model, and add up the printed tables. src/closes.tests sorts and edits ledgers whose closes have figures. test/large.py runs the built program on three years of trade, with and without amendments, and test/growth.py checks that its time grows in step with each kind of row.
