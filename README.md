@@ -106,7 +106,7 @@ On our test machine, 108,000 rows with 36 closes take 8 s and 220 MB, and a mill
 - An item that was first bought later is left out, and one that had sold out has zeros.
 - Any month may be named. The whole ledger is still checked, so a mistake in a later month is refused.
 
-On our test machine, it takes up to a fifth longer than the plain stock table, and no more memory.
+On our test machine, it takes about as long as the plain stock table with 36 closes, and about a fifth longer with a million rows and no close. It needs about the same memory.
 
 ## What's proved
 The proofs start at the rows as they were read, and stop at the cells of the tables. They hold under both methods, for every ledger that gets a report, and speak of the rows that still count. The numbers are those of the rules in [NOTES.md](NOTES.md). What's proved of `--month` comes after them.
