@@ -109,30 +109,32 @@ On our test machine, 108,000 rows with 36 closes take 8 s and 220 MB, and a mill
 On our test machine, it takes about as long as the plain stock table with 36 closes, and about a fifth longer with a million rows and no close. It needs about the same memory.
 
 ## What's proved
-The proofs start at the rows as they were read, and stop at the cells of the tables. They hold under both methods, for every ledger that gets a report, and speak of the rows that still count. The numbers are those of the rules in [NOTES.md](NOTES.md). What's proved of `--month` comes after them.
+These hold under both methods, for every ledger that gets a report. The numbers are those of the rules in [NOTES.md](NOTES.md). The proofs start after the CSV is read, and stop before the tables are laid out.
 
-1. **Nothing is lost.** Purchases, less refunds, plus charges equal the cost of goods sold plus remaining stock, to the cent. Each entry in the books balances too, corrections included.
-2. **No units, no value.** An item has the units that came in less those that went out. With none left it has no value, and no item has a negative quantity or value. Units that leave a receipt, or the average's pool, take their share of its value to the nearest cent.
-3. **Closed months stay closed.** For each item and month, all that's booked in the months up to a `close` comes to just what was worked out from the rows above that `close`, whatever is entered later. A row with a later line isn't among those, whatever its date, and a replacement or void with a later line takes none of them away. Of the bills among them, just those count whose shipment has a purchase in the months being closed, and has some value or weight above the `close` to spread them by. Every correction is booked in a month that a close left as the first open one. That two separate runs print a closed month alike is only tested, since it also rests on the CSV reader and on Python giving the same answers.
-4. **A charge falls on its own shipment.** In the final costs, only that shipment's purchases bear it, by their weights or prices. Each purchase's price and share go to its own item, in the month of its date. That the shares are fair and add up is checked on every call, as below.
-5. **A late bill is costed like any other.** The final costs come from one replay of all the goods with all the bills, which is given none of the closes. For each item and month, the books with their corrections come to just that replay. That moving a bill in the file changes no final cost is only tested.
-6. **No rounding is dropped.** The `roundings` table begins with each rounded share of the final recalculation, once and with its amount. Each rounded share behind a closed month is in it too, and it has nothing else. A row's method, "As of", line, item and unrounded digits are only tested. So are the order of a close's rows, which repeats are left out, the count in the full report, and that a charge's shares, which are listed once, are the same under both methods.
-7. **What a close recorded still holds.** A `close`'s booked figures are checked on every run, and there's no report whose months table disagrees with them. That check only refuses a ledger over a `close` that differs, and names the first. The figures in its message are only tested, and so is that the booked cells change no table.
-8. **An amended row stops counting.** The final costs come from just the rows that no replacement or void names, in order of date and then of place. Finding the row that an id names, and passing its place to the replacement, are only tested. So is that the result is that of a ledger typed right in the first place.
-9. **A close knows only the amendments above it.** This is part of 3.
-10. **Every amendment is listed.** The `amendments` table has just two rows for each replacement or void that was read, in order, with the line and the amount of the named row and of the new one. Its other cells, and the count in the full report, are only tested.
+**The proofs show that the money adds up, and not that it's split correctly between stock and the cost of goods sold.** That split is only tested: that a purchase's price and charges go into its stock's value, which units each method takes, what a return comes back at, and the item and month that a sale's cost goes to.
 
-The amounts in the other tables are proved to be those in the books. Each month's row adds up, and opens where the one before it closed. Its late costs and its COGS correction are the sums of the `corrections` rows that are booked in it. The items' values add up to the closing stock in `totals`.
+1. **Nothing is lost.** Purchases, less refunds, plus charges equal the cost of goods sold plus remaining stock, to the cent. Each month and each correction balances too.
+2. **No units, no value.** An item has the units that came in less those that went out. With none left it has no value, and it never has a negative quantity or value. Units taken from a batch get their share of its value, to the nearest cent.
+3. **Closed months stay closed.** For each item, the months up to a `close` are booked from the rows above that `close`, whatever is added below it. A bill among those rows waits unless some of its goods came in those months, and it has a value or weight to be spread by. Every correction is booked in a month that a `close` left as the first open one. That two separate runs print a closed month alike is only tested.
+4. **A charge falls on its own shipment.** In the final costs, only that shipment's purchases bear it, by their weights or prices. Each purchase's price and share are booked to its own item, in the month of its date.
+5. **A late bill is costed like any other.** The final costs are worked out from all the goods and all the bills, taking no notice of closes. For each item and month, what was booked plus its corrections comes to those costs. That moving a bill in the file changes no final cost is only tested.
+6. **No rounding is dropped.** The `roundings` table has the amount of each share that was rounded, in the final costs or for a `close`, and nothing else. A charge's shares are listed once, and it's only tested that both methods use the same ones.
+7. **What a close recorded still holds.** Its two booked figures are checked on every run, and there's no report whose months table disagrees with them. That check refuses only a `close` that differs, and names the first. That the booked cells change no figure is only tested.
+8. **An amended row stops counting.** The final costs come from just the rows that aren't replaced or voided, in date order. It's only tested that `replaces` picks out the right row, that the replacement takes that row's place within a day, and that the result is that of a ledger typed right in the first place.
+9. **A close knows only the amendments above it.** A replacement or void below a `close` takes no row away from it.
+10. **Every amendment is listed.** The `amendments` table has two rows for each replacement or void, in order, with the old amount and the new.
 
-**A month's list** comes from the rows above the first `close` that covers the month, or if it's open, from those that count in the end. It has each item that those rows name by the month's end, once, with its values from a replay of them up to that day. An item with no units by then has no value in it. There's no list unless the whole ledger has been costed, and what each `close` recorded still holds. It's only tested that the list adds up to the months table's Closing, and so agrees with what a `close` recorded, and that it needs no share that the full report doesn't work out, so that the `roundings` table covers it.
+**The tables show the books.** The amounts in `stock`, `totals`, `months` and `corrections` are the ones that were worked out. The items' values add up to the closing stock in `totals`. Each month opens where the one before it closed. Its late costs and its COGS correction are the sums of the `corrections` rows that are booked in it.
 
-**Checked on every call:** nothing is proved of the Python. Its share for a sale or a return has to be the nearest cent. A charge's shares have to add up to it, and each be within a cent of exact. A share has to be marked as rounded exactly when it was. If a check fails, there's no report.
+**With `--month`,** a closed month is costed from the rows above the first `close` that covers it, and an open month from all the rows that still count. The list has each item that those rows name by the month's end, once, valued at that day. An item with no units then has no value. There's no list unless the whole ledger passes its checks. It's only tested that the list adds up to the months table's Closing, and so agrees with what a `close` recorded, and that the `roundings` table covers its roundings.
 
-**Only tested,** besides the above:
-- reading the CSV, accepting every valid ledger, and refusing the others
-- which units each method takes, and what a return comes back at
-- the item and month that a sale's cost goes to
+**Checked on every call:** nothing is proved of the Python, so there's no report unless each of its answers passes a check. A share for a sale or a return has to be the nearest cent. A charge's shares have to add up to it, and each be within a cent of exact. That's a cent for each charge, so a line with many can be several cents out. A share has to be marked as rounded exactly when it was.
+
+**Also only tested:**
+- reading the CSV and the options, giving a report for every valid ledger, and refusing the others
 - which way half a cent goes, and which lines get a charge's spare cents
-- the stock table's list of items without `--month`, its printed quantities, the titles and headings, the layout as text or CSV, and the exit codes
+- the cells of `roundings` and `amendments` other than their amounts, and the order and repeats of a close's roundings
+- the stock table's printed quantities, and its list of items without `--month`
+- titles, headings, the full report's counts, the layout as text or CSV, messages and exit codes
 
 For generated ledgers, every cell of every table is compared with an independent model, in src/model.tests and src/model_entries.tests. Other tests in src/report.tests add rows, replacements and voids below a close, move a bill across one, compare an amended ledger with one that was typed right, compare each month's list with the model, and add up the printed tables. src/closes.tests sorts and edits ledgers whose closes have figures. test/large.py runs the built program on three years of trade, with and without amendments, and test/growth.py checks that its time grows in step with each kind of row.
