@@ -58,6 +58,26 @@ test "a ledger that's wrong or missing gives no report" with scenarios {
   })
 }
 
+fn stock_of(ledger: Str) -> CommandResult {
+  write_file("ledger.csv", ledger)
+  run_command("ledger.csv --table stock --csv")
+}
+
+fn refusal(message: Str) -> CommandResult {
+  CommandResult { exit_code: 1, stderr: "stockcost: {message}\n" }
+}
+
+test "two barcodes that a spreadsheet shortened aren't taken for one item" with scenarios {
+  with_tool(() => {
+    expect stock_of(csv_of([
+      "2026-01-04,purchase,S0,tea,1,5.00,,",
+      "2026-01-05,purchase,S1,4.00638E+12,10,10.00,,",
+      "2026-01-06,purchase,S2,4.00638E+12,10,1000.00,,",
+      "2026-01-07,sale,I1,4.00638E+12,10,,,",
+    ])) == refusal("line 3: item 4.00638E+12 may have lost digits, so write it in full")
+  })
+}
+
 test "sorting a late bill above a close that recorded its figures gives no report" with scenarios {
   with_tool(() => {
     write_file("sorted", booked_csv_of([
