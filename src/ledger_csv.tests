@@ -170,6 +170,74 @@ test "an item or a ref may look like a number with an exponent" {
   expect book.movements.map(movement => "{movement.ref} {movement.item}") == ["1E5 2e3"]
 }
 
+// Every cell by which rows are matched, as its column and the text before it and after it.
+const code_cells: [(Str, Str, Str)] = [
+  ("ref", "purchase,", ",tea,1,1,,,,"),
+  ("ref", "sale,", ",tea,1,,,,,"),
+  ("ref", "customer_return,", ",tea,1,,,,,"),
+  ("ref", "supplier_return,", ",tea,1,1,,,,"),
+  ("ref", "charge,", ",,,1,,value,,"),
+  ("item", "purchase,S,", ",1,1,,,,"),
+  ("item", "sale,I,", ",1,,,,,"),
+  ("item", "customer_return,I,", ",1,,,,,"),
+  ("item", "supplier_return,S,", ",1,1,,,,"),
+  ("id", "sale,I,tea,1,,,,", ","),
+  ("id", "charge,S,,,1,,value,", ","),
+  ("id", "close,,,,,,,", ","),
+  ("id", "void,,,,,,,", ",A"),
+  ("replaces", "sale,I,tea,1,,,,,", ""),
+  ("replaces", "void,,,,,,,,", ""),
+]
+
+test "no rows are matched by a number that a spreadsheet shortened" (
+  whole: u16,
+  fraction: u32?,
+  is_capital: Bool,
+  power: u8,
+  is_padded: Bool,
+) {
+  set_time_limit(120s)
+  (column, before, after) = code_cells[each(0..code_cells.size)]
+  digits = if fraction is some(more) { "{whole}.{more}" } else { "{whole}" }
+  code = "{digits}{if is_capital { "E" } else { "e" }}+{power.zero_pad(2)}"
+  cell = if is_padded { " {code}\u{a0}" } else { code }
+  expect parse(amended_csv_of([
+    "2026-01-05,purchase,S,tea,9,9,,,A,",
+    "2026-01-31,{before}{cell}{after}",
+  ])) fails Mistake { line: 3, message }
+    and message == "{column} {code} may have lost digits, so write it in full"
+}
+
+// A code with a 9 for each run of digits.
+fn shape_of(code: Str) -> Text {
+  var shape = ""
+  for char in code.chars {
+    if char is not '0'..='9' {
+      shape.push_char(char)
+    } else if not shape.ends_with("9") {
+      shape.add("9")
+    }
+  }
+
+  shape
+}
+
+test "any other code is read as it's written, however like a shortened number it looks" {
+  code = each("", "4", "400", "x4", "-4", "\u{664}")
+    + each("", ".", ".006", ".0.6", ".x")
+    + each("E+", "e+", "E", "E-", "+", "E++", "EE+", "E +")
+    + each("", "12", "12x", "1.2", "1E+2")
+  text =
+    amended_csv_of(["2026-01-05,sale,{code},{code},1,,,,{code},", "2026-01-06,void,,,,,,,,{code}"])
+  if ["9E+9", "9e+9", "9.9E+9", "9.9e+9"].has(shape_of(code)) {
+    expect parse(text) fails Mistake { line: 2, .. }
+  } else {
+    book = parse(text)
+    expect book.movements[0].ref == code and book.movements[0].item == code
+    expect book.amendments[0].was.line() == 2
+  }
+}
+
 expect parse("") fails Mistake { line: 1, .. }
 expect ledger_of(["2026-01-01,gift,,,,,,"]) fails Mistake { line: 2, .. }
 
