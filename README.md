@@ -31,6 +31,11 @@ Under moving average, a return to a supplier leaves at the current average, whic
 
 To close a month and all before it, add a `close` row dated that month's last day. The rows above it are what was known at the close, so **add new rows at the bottom, whatever their dates, and never sort the file.**
 
+## Slips that are refused
+Each of these checks names the line on which the row begins. They cover rows that were replaced or voided too, so **mend such a slip in the row itself.** They can't catch every slip.
+
+- **A code that may have lost digits.** A spreadsheet can save two barcodes as the same `4.00638E+12`. So an `item`, `ref`, `id` or `replaces` is refused if it's digits, optionally a point and more digits, then `E+` or `e+`, and digits. Codes such as `12E3` are fine. Keep those columns as text, since other damage isn't caught: lost leading zeros, last digits turned to zeros, a code turned into a date, or `4,00638E+12` with a comma.
+
 ## At a month's end
 A `close` can record what you booked, in three optional columns. If the ledger ever stops giving those figures, as when sorting lifts a late bill above the `close`, there's no report. The message names the first such `close`, with the recorded figures and the present ones.
 

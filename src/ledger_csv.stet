@@ -134,13 +134,13 @@ fn Rows.add(edit self, take row: Row) -> Labeled {
 // Lets the rows below name the current one, if it has an id.
 fn Parser.label(edit self, row: Labeled) {
   if @cell(:id).is_empty() { return }
-  id = @required(:id)
+  id = @code(:id)
   @ids[id] = if @ids.has(id) { :several } else { row }
 }
 
 // Returns the row that `replaces` names, which can't then be named again.
 fn Parser.named_row(edit self, book: Rows) -> Row {
-  id = @required(:replaces)
+  id = @code(:replaces)
   labeled = @ids.get(id) else fail @mistake("no row above has the id {id}")
   row: Row = match labeled {
     :movement(at) => :movement(book.movements[at])
@@ -177,15 +177,15 @@ fn Parser.purchase(edit self) -> Kind {
 }
 
 fn Parser.movement(edit self, date: Date, place: Int, kind: Kind) -> Movement {
-  ref = @required(:ref)
-  item = @required(:item)
+  ref = @code(:ref)
+  item = @code(:item)
   quantity = @number<Quantity>(:quantity)
   if quantity <= 0 { fail @mistake("quantity must be more than 0") }
   Movement { line: @reader.line, place, date, ref, item, quantity, kind }
 }
 
 fn Parser.charge(edit self, date: Date, place: Int) -> Charge {
-  shipment = @required(:ref)
+  shipment = @code(:ref)
   amount = @number<Money>(:amount)
   basis = Basis.from_name(@required(:basis)) else fail @mistake("basis must be weight or value")
   Charge { line: @reader.line, place, date, shipment, amount, basis }
@@ -228,6 +228,28 @@ fn Parser.required(edit self, column: Column) -> Text {
   cell = @cell(column)
   if cell.is_empty() { fail @mistake("{column.name} is missing") }
   cell
+}
+
+// Reads a cell by which rows are matched.
+fn Parser.code(edit self, column: Column) -> Text {
+  code = @required(column)
+  if is_shortened_number(code) {
+    fail @mistake("{column.name} {code} may have lost digits, so write it in full")
+  }
+
+  code
+}
+
+// A spreadsheet saves many different long numbers as the same 4.00638E+12.
+fn is_shortened_number(code: Str) -> Bool {
+  (before, some(power)) = code.cut('+') else return false
+  number = before.strip_suffix("E") else before.strip_suffix("e") else return false
+  (whole, fraction) = number.cut('.')
+  is_digits(whole) and (fraction.map(is_digits) else true) and is_digits(power)
+}
+
+fn is_digits(text: Str) -> Bool {
+  not text.is_empty() and text.bytes.all(byte => byte.is_digit())
 }
 
 fn Parser.decimal<D: Decimal>(edit self, column: Column) -> D {

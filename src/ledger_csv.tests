@@ -165,7 +165,7 @@ test "a number in any cell is read if it's written in full, and not with an expo
   }
 }
 
-test "an item or a ref may look like a number with an exponent" {
+test "an item or a ref may have an exponent with no plus sign" {
   book = ledger_of(["2026-01-01,sale,1E5,2e3,1,,,"])
   expect book.movements.map(movement => "{movement.ref} {movement.item}") == ["1E5 2e3"]
 }
