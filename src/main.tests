@@ -1,7 +1,7 @@
 // These tests run the real main, and the real Python, on a simulated machine.
 import server/scenarios { CommandResult, run_command, start_command, write_file }
 import ./decimals { Decimals }
-import ./samples { booked_csv_of, csv_of }
+import ./samples { amended_csv_of, booked_csv_of, csv_of }
 
 const example: Str = embed "../example/ledger.csv"
 const example_report: Str = embed "../example/report.txt"
@@ -75,6 +75,36 @@ test "two barcodes that a spreadsheet shortened aren't taken for one item" with 
       "2026-01-06,purchase,S2,4.00638E+12,10,1000.00,,",
       "2026-01-07,sale,I1,4.00638E+12,10,,,",
     ])) == refusal("line 3: item 4.00638E+12 may have lost digits, so write it in full")
+  })
+}
+
+fn replaced_tea(heading: Str) -> Text {
+  amended_csv_of([
+    "2026-01-05,purchase,S1,tea,3,5000.00,,,P1,", "2026-01-05,purchase,S1,tea,3,500.00,,,,P1",
+  ]).replace("replaces", heading)
+}
+
+test "a no-break space beside a heading doesn't drop its column" with scenarios {
+  with_tool(() => {
+    expect stock_of(replaced_tea("replaces\u{a0}")) == CommandResult {
+      stdout: "Item,Quantity,Oldest first,Moving average\ntea,3,500.00,500.00\n",
+    }
+  })
+}
+
+test "a heading that's nearly right doesn't drop its column" with scenarios {
+  with_tool(() => {
+    expect stock_of(replaced_tea("replace"))
+      == refusal(`line 1: the heading "replace" nearly names the missing column replaces`)
+
+    booked = booked_csv_of([
+      "2026-01-05,purchase,S1,tea,10,100.00,,,,,",
+      "2026-01-28,charge,S1,,,20.00,,value,,,",
+      "2026-01-31,close,,,,,,,oldest first,0.00,100.00",
+    ])
+    expect stock_of(booked.replace("booked_", "booked ")) == refusal(
+      `line 1: the heading "booked method" nearly names the missing column booked_method`
+    )
   })
 }
 
