@@ -66,6 +66,95 @@ test "a column that's read can't be there twice" {
   expect parse("{header},{each(name, " {name.upper_ascii()}")}\n") fails Mistake { line: 1, .. }
 }
 
+// Each of the ledger's columns counts for something in these rows.
+const full_rows: [Str] = [
+  "2026-01-05,purchase,S1,tea,3,10,2,,P1,,,,",
+  "2026-01-05,purchase,S1,tea,3,20,2,,,P1,,,",
+  "2026-01-06,charge,S1,,,4,,weight,,,,,",
+  "2026-01-31,close,,,,,,,,,oldest first,0,24",
+]
+
+fn header_with(column: Column, heading: Str) -> Text {
+  Column.all.map(each => if each == column { "\"{heading}\"" } else { Text(each.name) }).join(",")
+}
+
+fn headed(column: Column, heading: Str) -> Text {
+  "{header_with(column, heading)}\n{full_rows.join("\n")}\n"
+}
+
+table Space   | text: Str {
+  plain       | " "
+  tab         | "\t"
+  no_break    | "\u{a0}"
+  narrow      | "\u{202f}"
+  ideographic | "\u{3000}"
+}
+
+test "the spaces around a heading change nothing" (before: List<Space>, after: List<Space>) {
+  column = each(Column.all)
+  padded =
+    before.map(space => space.text).join("") + column.name + after.map(space => space.text).join("")
+  expect parse(headed(column, padded)) == parse(headed(column, column.name))
+  expect parse("\n{padded},{header_with(column, column.name)}\n") fails Mistake { line: 2, message }
+    and message == "two columns are named {column.name}"
+}
+
+table Mark    | text: Str {
+  none_at_all | ""
+  space       | " "
+  underscore  | "_"
+  dash        | "-"
+  number_sign | "#"
+  digit       | "2"
+  zero_width  | "\u{200b}"
+  accented    | "\u{e9}"
+}
+
+// A way to write a column's name with the right letters, but for a final s.
+data Spelling { marks: List<(u8, Mark)>, capitals: u16, has_s: Bool }
+
+fn Spelling.of(self, column: Column) -> Text {
+  letters = column.name.replace("_", "").trim_suffix("s") + if @has_s { "s" } else { "" }
+  var parts = List.filled_by(letters.size, at => {
+    letter = letters[at..at + 1]
+    if ((@capitals >> at) & 1) == 1 { letter.upper_ascii() } else { Text(letter) }
+  })
+
+  for (place, mark) in @marks { parts.insert(Int(place) % (parts.size + 1), mark.text) }
+  parts.join("")
+}
+
+test "however a heading is nearly right, its column is never passed over" (
+  spelling: Spelling,
+  is_below_blank_line: Bool,
+) {
+  set_time_limit(120s)
+  column = each(Column.all)
+  heading = spelling.of(column)
+  top = if is_below_blank_line { "\n" } else { "" }
+  right = parse(top + headed(column, column.name))
+  if heading.trim().lower_ascii() == column.name {
+    expect parse(top + headed(column, heading)) == right
+    return
+  }
+
+  expect parse(top + headed(column, heading)) fails Mistake { line, message }
+    and line == top.size + 1
+    and message == "the heading \"{heading.trim()}\" nearly names the missing column {column.name}"
+
+  // On either side of the right heading, it's just another column.
+  header = header_with(column, column.name)
+  expect parse("{top}{heading},{header}\nx,{full_rows.join("\nx,")}") == right
+  expect parse("{top}{header},{heading}\n{full_rows.join(",x\n")},x") == right
+}
+
+test "a heading with other letters is ignored, even if a column is missing" {
+  column = each(Column.all.filter(each => each is not :date | :kind))
+  name = column.name
+  heading = each("{name}ss", "s{name}", "{name} (kg)", Text(name[1..]), "s", "#", "")
+  expect parse(header_with(column, heading)).movements.is_empty()
+}
+
 const bad_rows: [(Str, Str)] = [
   ("2026-02-30,sale,I,tea,1,,,", "date must be a day such as 2026-01-31"),
   ("2026-02-01,sale,I,,1,,,", "item is missing"),
