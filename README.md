@@ -13,7 +13,7 @@ Building needs Python 3.11 or later and a C compiler. Keep the folder `main.fore
 [example/ledger.csv](example/ledger.csv) gives [example/report.txt](example/report.txt). The exit code is 1 for a mistake in the ledger, whose line is named, 2 for a wrong option or a failure to read or write, and 3 if Python's answer fails its check.
 
 ## The ledger
-It's a UTF-8 CSV file with a header. Columns may come in any order, and others, such as notes, are ignored. Every row has a `date`, such as 2026-01-31, and a `kind`. Leave the blank cells below empty.
+It's a UTF-8 CSV file with a header. Columns may come in any order, and others, such as notes, are ignored. So are a heading's case and the spaces around a heading or a cell, including no-break spaces. Every row has a `date`, such as 2026-01-31, and a `kind`. Leave the blank cells below empty.
 
 | kind | ref | item | quantity | amount | weight | basis |
 |-|-|-|-|-|-|-|
@@ -35,6 +35,7 @@ To close a month and all before it, add a `close` row dated that month's last da
 Each of these checks names the line on which the row begins. They cover rows that were replaced or voided too, so **mend such a slip in the row itself.** They can't catch every slip.
 
 - **A code that may have lost digits.** A spreadsheet can save two barcodes as the same `4.00638E+12`. So an `item`, `ref`, `id` or `replaces` is refused if it's digits, optionally a point and more digits, then `E+` or `e+`, and digits. Codes such as `12E3` are fine. Keep those columns as text, since other damage isn't caught: lost leading zeros, last digits turned to zeros, a code turned into a date, or `4,00638E+12` with a comma.
+- **A heading that's nearly right.** If the header lacks one of the ledger's columns, a heading that nearly names it is refused, such as `replace` or `booked cogs`. "Nearly" means the same after ignoring case, dropping all but the letters a to z, and then dropping one final `s`. Any other heading is ignored along with its cells: a misspelling such as `replcaes`, other words such as `Weight (kg)`, or `Item #` beside `item`.
 
 ## At a month's end
 A `close` can record what you booked, in three optional columns. If the ledger ever stops giving those figures, as when sorting lifts a late bill above the `close`, there's no report. The message names the first such `close`, with the recorded figures and the present ones.

@@ -56,7 +56,8 @@ pub fn parse(text: Str) -> Ledger {
 fn parse_rows(text: Str) -> Ledger {
   var reader = csv.reader(text, ',')
   headings = if reader.next() { copy reader.row } else { [] }
-  var parser = Parser { reader, positions: find_columns(headings) }, book = Rows {}
+  positions = find_columns(headings, reader.line)
+  var parser = Parser { reader, positions }, book = Rows {}
   while parser.reader.next() {
     if parser.reader.row.size != headings.size {
       fail parser.mistake("a row has a different number of cells than the header")
@@ -69,15 +70,24 @@ fn parse_rows(text: Str) -> Ledger {
 }
 
 // Other columns are ignored, so unlike csv.named_reader, this lets them share a heading.
-fn find_columns(headings: [Text]) -> Map<Column, Int> {
+fn find_columns(headings: [Text], line: Int) -> Map<Column, Int> {
   var positions = Map<Column, Int>()
   for at, heading in headings {
-    column = Column.from_name(heading.trim().lower_ascii()) else continue
+    column = Column.from_name(unicode.trim(heading).lower_ascii()) else continue
     if positions.has(column) {
-      fail Mistake { line: 1, message: "two columns are named {column.name}" }
+      fail Mistake { line, message: "two columns are named {column.name}" }
     }
 
     positions[column] = at
+  }
+
+  for column in Column.all {
+    if positions.has(column) { continue }
+    near = headings.first_where(heading => stem(heading) == stem(column.name)) else continue
+    fail Mistake {
+      line,
+      message: "the heading \"{unicode.trim(near)}\" nearly names the missing column {column.name}",
+    }
   }
 
   if not (positions.has(:date) and positions.has(:kind)) {
@@ -85,6 +95,16 @@ fn find_columns(headings: [Text]) -> Map<Column, Int> {
   }
 
   positions
+}
+
+// Two headings with the same stem are nearly the same.
+fn stem(heading: Str) -> Text {
+  var letters = ""
+  for byte in unicode.lower(heading).bytes {
+    if byte is 'a'..='z' { letters.push(byte) }
+  }
+
+  letters.trim_suffix("s")
 }
 
 fn Parser.add_row(edit self, edit book: Rows) {
