@@ -108,6 +108,20 @@ test "a heading that's nearly right doesn't drop its column" with scenarios {
   })
 }
 
+test "ditto marks don't lose a purchase" with scenarios {
+  with_tool(() => {
+    ledger = [
+      "date,kind,ref,item,quantity,amount,weight,basis,notes",
+      "2026-01-05,purchase,S1,tea,10,100.00,,,by sea",
+      `2026-01-05,purchase,S1,coffee,10,200.00,,,"`,
+      `2026-01-05,purchase,S1,cocoa,10,300.00,,,"`,
+    ].join("\n")
+    expect stock_of("{ledger}\n") == refusal(
+      "line 3: a stray quote may have swallowed a row: a cell has a line break and many commas"
+    )
+  })
+}
+
 test "sorting a late bill above a close that recorded its figures gives no report" with scenarios {
   with_tool(() => {
     write_file("sorted", booked_csv_of([
