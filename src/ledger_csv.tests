@@ -155,6 +155,52 @@ test "a heading with other letters is ignored, even if a column is missing" {
   expect parse(header_with(column, heading)).movements.is_empty()
 }
 
+const swallowed = "a stray quote may have swallowed a row: a cell has a line break and many commas"
+
+// The header and the full rows, with a column of notes at `place`. The header's note is number 0.
+fn with_notes(place: Int, note_for: fn(Int) -> Text) -> List<Text> {
+  lines = [Column.all.map(column => column.name).join(",")] + full_rows.map(row => Text(row))
+  List.filled_by(lines.size, at => {
+    var cells = lines[at].split(',').map(cell => Text(cell))
+    cells.insert(place, note_for(at))
+    cells.join(",")
+  })
+}
+
+test "no row is lost between two stray quotes, wherever they are" {
+  place = each(0..=Column.all.size)
+  first = each(0..full_rows.size)
+  second = each(first + 1..=full_rows.size)
+  lines = with_notes(place, at => if at == first or at == second { "\"" } else { "" })
+  top = each("", "\n")
+  expect parse(top + lines.join(each("\n", "\r\n"))) fails Mistake { line, message }
+    and line == top.size + first + 1
+    and message == swallowed
+}
+
+test "a note changes nothing, unless it has a line break and as many commas as a row" {
+  row_commas = Column.all.size  // with the notes, there's one more column
+  count = each(0, 1, row_commas - 1, row_commas, row_commas + 1)
+  line_break = each("", "\n", "\r\n", "\r", "\n\n")
+  before = each(0, count / 2, count)
+  note = "\"{",".repeat(before)}{line_break}{", x".repeat(count - before)}\""
+  place = each(0, 4, Column.all.size)
+  text = with_notes(place, at => if at == full_rows.size { note } else { "" }).join("\n")
+  if line_break != "" and count >= row_commas {
+    expect parse(text) fails Mistake { line: 5, message } and message == swallowed
+  } else {
+    expect parse(text) == parse(headed(:date, "date"))
+  }
+}
+
+test "a stray quote is named in a cell that's read, or in a row of the wrong length" {
+  rows = each(
+    "2026-01-05,sale,I1,\",1,,,\n2026-01-06,sale,I2,\",2,,,",
+    "2026-01-05,sale,\",tea,1,,,\n2026-01-06,sale,I2,\",2,,,",
+  )
+  expect ledger_of([rows]) fails Mistake { line: 2, message } and message == swallowed
+}
+
 const bad_rows: [(Str, Str)] = [
   ("2026-02-30,sale,I,tea,1,,,", "date must be a day such as 2026-01-31"),
   ("2026-02-01,sale,I,,1,,,", "item is missing"),
