@@ -56,9 +56,11 @@ pub fn parse(text: Str) -> Ledger {
 fn parse_rows(text: Str) -> Ledger {
   var reader = csv.reader(text, ',')
   headings = if reader.next() { copy reader.row } else { [] }
+  check_quotes(reader, headings.size)
   positions = find_columns(headings, reader.line)
   var parser = Parser { reader, positions }, book = Rows {}
   while parser.reader.next() {
+    check_quotes(parser.reader, headings.size)
     if parser.reader.row.size != headings.size {
       fail parser.mistake("a row has a different number of cells than the header")
     }
@@ -67,6 +69,17 @@ fn parse_rows(text: Str) -> Ledger {
   }
 
   Ledger(take book.movements, take book.charges, take book.closes, take book.amendments)
+}
+
+// Two stray quotes in one column make a single cell of all that's between them, and that's valid
+// CSV.
+fn check_quotes(reader: csv.Reader, columns: Int) {
+  if reader.row.any(cell => (cell.has('\n') or cell.has('\r')) and cell.count(",") + 1 >= columns) {
+    fail Mistake {
+      line: reader.line,
+      message: "a stray quote may have swallowed a row: a cell has a line break and many commas",
+    }
+  }
 }
 
 // Other columns are ignored, so unlike csv.named_reader, this lets them share a heading.
