@@ -122,6 +122,13 @@ test "ditto marks don't lose a purchase" with scenarios {
   })
 }
 
+test "fifteen hundred isn't booked as 1.50" with scenarios {
+  with_tool(() => {
+    expect stock_of(csv_of(["2026-01-05,purchase,S1,tea,10,1.500,,"]))
+      == refusal("line 2: amount 1.500 has three digits after the point, so it may mean thousands")
+  })
+}
+
 test "sorting a late bill above a close that recorded its figures gives no report" with scenarios {
   with_tool(() => {
     write_file("sorted", booked_csv_of([
