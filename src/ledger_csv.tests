@@ -300,6 +300,42 @@ test "a number in any cell is read if it's written in full, and not with an expo
   }
 }
 
+// Every cell that holds money, as its column and the text before it and after it.
+const money_cells: [(Str, Str, Str)] = [
+  ("amount", "purchase,S,tea,1,", ",,,,,"),
+  ("amount", "supplier_return,S,tea,1,", ",,,,,"),
+  ("amount", "charge,S,,,", ",,value,,,"),
+  ("booked_cogs", "close,,,,,,,oldest first,", ",0"),
+  ("booked_stock", "close,,,,,,,oldest first,0,", ""),
+]
+
+type Cents = Int where 0 <= it <= 99
+
+test "money is never read from what may be thousands, but may have more zeros than that" (
+  whole: u16?,
+  cents: Cents,
+  is_signed: Bool,
+) {
+  set_time_limit(120s)
+  (column, before, after) = money_cells[each(0..money_cells.size)]
+  may_be_negative = before.starts_with("charge") or before.starts_with("close")
+  sign = if not is_signed { "" } else if may_be_negative { "-" } else { "+" }
+  plain = "{sign}{whole.map(digits => "{digits}") else ""}.{cents.zero_pad(2)}"
+  row = "2026-01-31,{before}{plain}"
+
+  expect parse(booked_csv_of(["{row}0{each("", " ")}{after}"])) fails Mistake { line: 2, message }
+    and message == "{column} {plain}0 has three digits after the point, so it may mean thousands"
+  expect parse(booked_csv_of(["{row}5{after}"])) fails Mistake { line: 2, .. }
+  expect parse(booked_csv_of(["{row}{each("00", "000")}{after}"]))
+    == parse(booked_csv_of(["{row}{after}"]))
+}
+
+test "a quantity or a weight may have three places" {
+  [tea] = ledger_of(["2026-01-05,purchase,S,tea,1.500,1500.0000,2.250,"]).movements
+    else panic("there's one row")
+  expect tea.quantity == 1.5 and tea.kind == :purchase(1500, some(2.25))
+}
+
 test "an item or a ref may have an exponent with no plus sign" {
   book = ledger_of(["2026-01-01,sale,1E5,2e3,1,,,"])
   expect book.movements.map(movement => "{movement.ref} {movement.item}") == ["1E5 2e3"]
@@ -442,6 +478,20 @@ test "a replacement that repeats its named row's id can't be named by it" {
     line: 4,
     message: "more than one row above has the id A",
   }
+}
+
+test "a slip is refused on its row's first line, even if that row is replaced or voided" {
+  row = each(
+    "4.00638E+12,1,1,,,A,,\"a\nb\"",
+    "tea,1,1.500,,,A,,\"a\nb\"",
+    "tea,1,1,,,A,,\"\n2026-01-05,purchase,S1,rice,1,1,,,,,\"",
+  )
+  text = amended_csv_of([
+    "2026-01-04,purchase,S0,tea,1,1,,,,,\"two\nlines\"",
+    "2026-01-05,purchase,S1,{row}",
+    "2026-01-05,{each("void,,,,", "purchase,S1,tea,1,1")},,,,A,",
+  ])
+  expect parse(text.replace("replaces", "replaces,notes")) fails Mistake { line: 4, .. }
 }
 
 test "a replaced row has to be well formed, and counts toward the limits" {
