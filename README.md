@@ -37,6 +37,7 @@ Each of these checks names the line on which the row begins. They cover rows tha
 - **A code that may have lost digits.** A spreadsheet can save two barcodes as the same `4.00638E+12`. So an `item`, `ref`, `id` or `replaces` is refused if it's digits, optionally a point and more digits, then `E+` or `e+`, and digits. Codes such as `12E3` are fine. Keep those columns as text, since other damage isn't caught: lost leading zeros, last digits turned to zeros, a code turned into a date, or `4,00638E+12` with a comma.
 - **A heading that's nearly right.** If the header lacks one of the ledger's columns, a heading that nearly names it is refused, such as `replace` or `booked cogs`. "Nearly" means the same after ignoring case, dropping all but the letters a to z, and then dropping one final `s`. Any other heading is ignored along with its cells: a misspelling such as `replcaes`, other words such as `Weight (kg)`, or `Item #` beside `item`.
 - **A stray quote.** A lone `"` in two rows, such as a ditto mark, makes one cell of all that's between them. So any cell is refused that has a line break and at least as many commas as there are between the header's columns. Other notes of several lines are fine. A real note with that many commas has to be reworded, and a swallowed row isn't caught if it was typed with too few commas.
+- **A point for thousands.** An amount or a booked figure with exactly three digits after the point is refused, since `1.500` may mean 1500. `1500.0000` is fine. Quantities and weights may have three places, so **there `1.500` is one and a half.** Nor is it caught if a spreadsheet has already saved the amount as `1.5`. If a month was closed with such an amount, write it as it was booked, `1.50`, and put it right with a replacement.
 
 ## At a month's end
 A `close` can record what you booked, in three optional columns. If the ledger ever stops giving those figures, as when sorting lifts a late bill above the `close`, there's no report. The message names the first such `close`, with the recorded figures and the present ones.

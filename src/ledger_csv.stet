@@ -295,6 +295,11 @@ fn Parser.decimal<D: Decimal>(edit self, column: Column) -> D {
     fail @mistake("{column.name} must be written in full, with no exponent")
   }
 
+  // Some people write 1500 as 1.500. Quantities and weights do have a third place.
+  if D.places < 3 and cell.cut('.').1?.size == 3 {
+    fail @mistake("{column.name} {cell} has three digits after the point, so it may mean thousands")
+  }
+
   number
 }
 

@@ -129,6 +129,24 @@ test "fifteen hundred isn't booked as 1.50" with scenarios {
   })
 }
 
+test "a ledger that only looks as if it had those slips is valued" with scenarios {
+  with_tool(() => {
+    ledger = [
+      "date,kind,ref,item,quantity,amount,weight,basis,Item #,notes",
+      "2026-01-05,purchase,S1,4006381333931,10,10.00,,,1,\"Unit 4, Dock Road,\nby sea, two pallets\"",
+      "2026-01-06,purchase,S2,4006381333948,10,1000.00,,,2,",
+      "2026-01-06,purchase,7E5,12E3,1.500,1500.0000,2.250,,3,",
+      "2026-01-07,sale,I1,4006381333948,10,,,,2,",
+    ].join("\n")
+    expect stock_of("{ledger}\n").stdout.lines() == [
+      "Item,Quantity,Oldest first,Moving average",
+      "12E3,1.5,1500.00,1500.00",
+      "4006381333931,10,10.00,10.00",
+      "4006381333948,0,0.00,0.00",
+    ]
+  })
+}
+
 test "sorting a late bill above a close that recorded its figures gives no report" with scenarios {
   with_tool(() => {
     write_file("sorted", booked_csv_of([
