@@ -287,6 +287,29 @@ test "the largest numbers that a ledger may hold are valued to the cent" {
   expect valued.summary().contains("100000000000000  3333333333333333.33  3333333333333333.33")
 }
 
+test "voiding twelve years of sales and returns at the size limit gives a report" with scenarios {
+  var rows: List<Text> = ["2010-01-01,purchase,S,tea,1,10000000000000000,,,,"]
+  for year in 2010..=2021 {
+    rows.push("{year}-01-05,sale,I{year},tea,1,,,,s{year},")
+    rows.push("{year}-02-01,purchase,F{year},tea,1,0,,,,")
+    rows.push("{year}-02-02,sale,G{year},tea,1,,,,,")
+    rows.push("{year}-02-05,customer_return,I{year},tea,1,,,,r{year},")
+  }
+
+  rows.push("2025-12-31,close,,,,,,,,")
+  for year in 2010..=2021 {
+    for id in ["s{year}", "r{year}"] { rows.push("2026-01-01,void,,,,,,,,{id}") }
+  }
+
+  with_tool(() => {
+    expect stock_of(amended_csv_of([rows.join("\n")])) == CommandResult {
+      stdout: "Item,Quantity,Oldest first,Moving average\ntea,1,0.00,2441406250000.00\n",
+    }
+
+    expect run_command("ledger.csv").exit_code == 0
+  })
+}
+
 expect Report.of(ledger_csv.parse(csv_of([]))).summary().starts_with("Closing stock: none\n")
 
 test "a damaged ledger is valued or refused, without a panic" (position: u16, new_byte: u8?) {
