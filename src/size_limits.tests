@@ -1,0 +1,113 @@
+// No ledger within the size limits overflows. These tests draw ledgers that are right at them.
+import ./decimals { Money }
+import ./drawn { Changes, Steps, amend, draw, printed }
+import ./ledger { Method, Mistake, Quantity, Weight }
+import ./ledger_csv
+import ./report { Report }
+import ./samples { amended_csv_of }
+
+// Multiplies the quantities, amounts and weights by as much as their columns' limits allow.
+fn at_the_limits(rows: [Text]) -> Report {
+  var grid = rows.map(row => row.split(',').map(cell => Text(cell)))
+  scale_up<Quantity>(edit grid, 4)
+  scale_up<Money>(edit grid, 5)
+  scale_up<Weight>(edit grid, 6)
+  Report.of(ledger_csv.parse(amended_csv_of([grid.map(cells => cells.join(",")).join("\n")])))
+}
+
+fn scale_up<D: Decimal>(edit grid: List<List<Text>>, column: Int) {
+  total = grid.filter_map(cells => D.read(cells[column])).sum(number => number.units.abs())
+  for edit cells in grid {
+    number = D.read(cells[column]) else continue
+    if total > 0 {
+      cells[column] = D.units(number.units * (10.pow(18) / total)).text()
+    }
+  }
+}
+
+fn cents(cell: Str) -> i128 {
+  (Money.read(cell) else panic("{cell} isn't an amount")).units
+}
+
+fn column_sum(rows: [List<Text>], column: Int) -> i128 { rows.sum(cells => cents(cells[column])) }
+
+fn expect_tables_to_agree(valued: Report) {
+  for at, method in Method.all {
+    totals = printed(valued, :totals)[at][1..].map(cents)
+    months = printed(valued, :months).filter(cells => cells[0] == method.title)
+    corrections = printed(valued, :corrections).filter(cells => cells[0] == method.title)
+    expect totals == [
+      column_sum(months, 4) + column_sum(corrections, 4),
+      column_sum(months, 5) + column_sum(corrections, 5),
+      column_sum(months, 7) + column_sum(months, 8),
+      column_sum(printed(valued, :stock), 2 + at),
+    ]
+    for month in months {
+      expect cents(month[8]) == column_sum(corrections.filter(cells => cells[1] == month[1]), 6)
+    }
+  }
+}
+
+test "a ledger of any kinds of row is valued at the size limits" (steps: Steps, changes: Changes) {
+  set_time_limit(120s)
+  entries = amend(draw(steps, _ => {}), changes, _ => {})
+  valued = at_the_limits(
+    List.filled_by(entries.size, at => entries[at].as_csv(at))
+  ) catch Mistake(e) {
+    // A credit that only just fitted may have owed that to rounding.
+    expect e.message.starts_with("credit notes bring the cost")
+    return
+  }
+
+  expect_tables_to_agree(valued)
+}
+
+// A year in which all the stock is sold in January and comes back in February. Either month may
+// have other trade in between, and the fate is what's done about the two rows below the close.
+data Year { fate: Fate, trades_in_january: Bool, trades_in_february: Bool }
+type Fate = kept | voided | moved | entered_late
+type YearCount = Int where 1 <= it <= 40
+
+// Only a long run of like years can pile the same value up, so a few drawn ones are repeated.
+test "the same value may go out and come back any number of times, and all be corrected" (
+  first: Year,
+  second: Year?,
+  count: YearCount,
+  is_freight: Bool,
+  is_closed_again: Bool,
+) {
+  set_time_limit(120s)
+  (price, freight) = if is_freight { (0, 1) } else { (1, 0) }
+  var rows: List<Text> = [
+    "1980-01-01,purchase,S,tea,1,{price},1,,,",
+    "1980-01-01,charge,S,,,{freight},,weight,,",
+  ]
+  var below = List<Text>()
+  for number in 1981..1981 + count {
+    year = if number % 2 == 0 { second else first } else { first }
+    for (month, kind) in [(1, "sale"), (2, "customer_return")] {
+      id = "{number}-{month}"
+      row = "{number}-0{month}-15,{kind},I{number},tea,1,,,,{id},"
+      if year.fate is :entered_late { below.push(row) } else { rows.push(row) }
+      if year.fate is :voided { below.push("2026-01-01,void,,,,,,,,{id}") }
+      if year.fate is :moved {
+        below.push("{number}-0{month + 2}-15,{kind},I{number},tea,1,,,,,{id}")
+      }
+    }
+
+    for (day, trades) in [("01-20", year.trades_in_january), ("02-10", year.trades_in_february)] {
+      if trades {
+        rows.push("{number}-{day},purchase,F,tea,1,0,,,,")
+        rows.push("{number}-{day},sale,G,tea,1,,,,,")
+      }
+    }
+  }
+
+  if is_closed_again { below.push("2026-01-31,close,,,,,,,,") }
+  valued = at_the_limits(rows + ["2025-12-31,close,,,,,,,,"] + below)
+  expect_tables_to_agree(valued)
+
+  never_closed = at_the_limits(rows + below.filter(row => not row.contains("close")))
+  expect printed(valued, :stock) == printed(never_closed, :stock)
+  expect printed(valued, :totals) == printed(never_closed, :totals)
+}
