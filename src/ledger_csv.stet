@@ -25,6 +25,7 @@ type Column =
 
 // What a column's numbers may add up to, in its smallest unit and ignoring signs. No figure in the
 // books is more than a few times its column's total, so this keeps them all inside an Int.
+// A sum of only some of the corrections can be larger, which Flow.total allows for.
 const max_column_total = 1_000_000_000_000_000_000
 
 type Parser {

@@ -56,7 +56,7 @@ pub fn statements(kept: Books) -> List<Statement> {
 
   claim (result.last()?.closing() else 0) == kept.journal.sum(entry => entry.flow.stock)
 
-  by_month = subtotals(kept.journal)
+  by_month = flows_by_month(kept.journal)
   months = by_month.keys().sorted()
   prove every j in 0..months.size {
     every i in 0..j { months[i] < months[j] }
@@ -79,8 +79,16 @@ pub fn statements(kept: Books) -> List<Statement> {
       month,
       is_closed,
       opening,
-      own: booked.own,
-      corrections: booked.corrections,
+      own: Flow.total(booked.own),
+      corrections: Flow.total(booked.corrections),
+    }
+
+    prove every figure: Figure {
+      statement.own.figure(figure) == booked.own.sum(flow => flow.figure(figure))
+        and statement.corrections.figure(figure)
+          == booked.corrections.sum(flow => flow.figure(figure))
+    } by {
+      cases figure
     }
 
     opening = statement.closing()
@@ -106,30 +114,31 @@ pub fn corrections(kept: Books) -> List<Entry> {
   entries
 }
 
-data Subtotals { own: Flow = Flow(), corrections: Flow = Flow() }
+data MonthFlows { own: List<Flow> = [], corrections: List<Flow> = [] }
 
-spec fn is_subtotaled(by_month: Map<YearMonth, Subtotals>, journal: [Entry]) -> Bool {
+spec fn is_grouped(by_month: Map<YearMonth, MonthFlows>, journal: [Entry]) -> Bool {
   (every entry in journal { by_month.has(entry.booked_in) }) and every month: YearMonth {
     every figure: Figure {
-      booked_in(journal, month, true, figure) == (by_month.get(month)?.own.figure(figure) else 0)
+      booked_in(journal, month, true, figure)
+          == (by_month.get(month)?.own.sum(flow => flow.figure(figure)) else 0)
         and booked_in(journal, month, false, figure)
-          == (by_month.get(month)?.corrections.figure(figure) else 0)
+          == (by_month.get(month)?.corrections.sum(flow => flow.figure(figure)) else 0)
     }
   }
 }
 
-fn subtotals(journal: [Entry]) -> Map<YearMonth, Subtotals> {
-  claim is_subtotaled(result, journal)
+fn flows_by_month(journal: [Entry]) -> Map<YearMonth, MonthFlows> {
+  claim is_grouped(result, journal)
 
-  var by_month = Map<YearMonth, Subtotals>()
+  var by_month = Map<YearMonth, MonthFlows>()
   for at, entry in journal {
-    invariant is_subtotaled(by_month, journal[..at])
+    invariant is_grouped(by_month, journal[..at])
 
-    edit booked = by_month.get_or_insert(entry.booked_in, Subtotals {})
+    edit booked = by_month.get_or_insert(entry.booked_in, MonthFlows {})
     if entry.is_correction() {
-      booked.corrections.add(entry.flow)
+      booked.corrections.push(entry.flow)
     } else {
-      booked.own.add(entry.flow)
+      booked.own.push(entry.flow)
     }
   }
 

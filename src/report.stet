@@ -239,7 +239,7 @@ fn stock_row(item: Str, fifo: Map<Text, Item>, average: Map<Text, Item>) -> List
 fn totals_row(kept: Books) -> List<Text> {
   claim shows_totals(result, kept)
 
-  row([kept.method.title], figures_of(total(kept.journal)))
+  row([kept.method.title], figures_of(Flow.total(kept.journal.map(entry => entry.flow))))
 }
 
 fn month_rows(kept: Books) -> List<List<Text>> {
@@ -311,17 +311,6 @@ fn rounding_rows(method: Str, as_of: Str, roundings: [Rounding]) -> List<List<Te
   claim shows_roundings(result, roundings)
 
   roundings.map(each => [method, each.item, as_of, "{each.line}", each.unrounded, "{each.amount}"])
-}
-
-fn total(entries: [Entry]) -> Flow {
-  claim result.purchases == entries.sum(entry => entry.flow.purchases)
-  claim result.charges == entries.sum(entry => entry.flow.charges)
-  claim result.sold == entries.sum(entry => entry.flow.sold)
-  claim result.stock == entries.sum(entry => entry.flow.stock)
-
-  var sum = Flow()
-  for entry in entries { sum.add(entry.flow) }
-  sum
 }
 
 fn figures_of(flow: Flow) -> List<Money> { [flow.purchases, flow.charges, flow.sold, flow.stock] }
