@@ -1,7 +1,7 @@
 # Notes
 
 ## Open questions
-- **Should `--month` have a way to show a closed month with its later corrections?** The ticket counts a purchase's charges "whatever the bill's date", and doesn't mention closes. Counting a bill or another row that's entered below a month's `close` would change that month's figures, against rules 3, 7 and 9. So a closed month is listed as it was booked, and those rows first show in the list for the month in which they're booked.
+None.
 
 ## Rules that must always hold
 1. Purchases and charges equal the cost of goods sold plus remaining stock, to the cent, under both methods.
@@ -14,6 +14,9 @@
 8. The final stock and totals are just those of a ledger typed right in the first place, with voided rows left out.
 9. No replacement or void changes a month that was closed above it.
 10. Every replacement and void is listed.
+11. A closed month's `--month` list stays as it was booked. There's no option to show later corrections.
+12. No ledger within the size limits overflows.
+13. The checks for slips only refuse a ledger. They change no figure of one that they accept.
 
 ## Other rules
 - Movements are costed in date order, and in the file's order within a day.
@@ -43,5 +46,7 @@
 - The months table leaves out months in which nothing was booked.
 - Python works out just the shares, which are all that can round. Stet reads, adds and subtracts whole cents.
 - CSV output has no byte-order mark.
+- The check for a stray quote covers the header and the columns that are ignored. A line break there is a line feed or a carriage return.
+- A header that names one of the ledger's columns twice is refused, even if case or spaces make the two headings differ.
 - Items, refs and ids are compared exactly, apart from the spaces around them. There's one currency.
-- Ignoring signs, a ledger's amounts may add up to 10^16, and its quantities and its weights to 10^15 each, so that no total can overflow. Replaced and voided rows count toward that, and booked figures don't.
+- Replaced and voided rows count toward the size limits, and booked figures don't.

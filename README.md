@@ -13,7 +13,7 @@ Building needs Python 3.11 or later and a C compiler. Keep the folder `main.fore
 [example/ledger.csv](example/ledger.csv) gives [example/report.txt](example/report.txt). The exit code is 1 for a mistake in the ledger, whose line is named, 2 for a wrong option or a failure to read or write, and 3 if Python's answer fails its check.
 
 ## The ledger
-It's a UTF-8 CSV file with a header. Columns may come in any order, and others, such as notes, are ignored. So are a heading's case and the spaces around a heading or a cell, including no-break spaces. Every row has a `date`, such as 2026-01-31, and a `kind`. Leave the blank cells below empty.
+It's a UTF-8 CSV file with a header. Columns may come in any order, and others, such as notes, are ignored. A heading's case doesn't matter, and nor do the spaces around a heading or a cell, including no-break spaces. Every row has a `date`, such as 2026-01-31, and a `kind`. Leave the blank cells below empty.
 
 | kind | ref | item | quantity | amount | weight | basis |
 |-|-|-|-|-|-|-|
@@ -27,6 +27,8 @@ It's a UTF-8 CSV file with a header. Columns may come in any order, and others, 
 
 Amounts have up to two decimal places, and quantities and weights three. A number with an exponent, such as 1.23457E+11, is refused, since it may have lost digits. Enter opening stock as a purchase.
 
+The size limits are that, ignoring signs, a ledger's amounts may add up to 10^16, and its quantities and its weights to 10^15 each.
+
 Under moving average, a return to a supplier leaves at the current average, which **can give a negative cost of goods sold.** Buy one unit for 1.00 and one for 99.00, and send the second back for 99.00: the first is then valued at 50.00, and the cost of goods sold is -49.00.
 
 To close a month and all before it, add a `close` row dated that month's last day. The rows above it are what was known at the close, so **add new rows at the bottom, whatever their dates, and never sort the file.**
@@ -38,6 +40,12 @@ Each of these checks names the line on which the row begins. They cover rows tha
 - **A heading that's nearly right.** If the header lacks one of the ledger's columns, a heading that nearly names it is refused, such as `replace` or `booked cogs`. "Nearly" means the same after ignoring case, dropping all but the letters a to z, and then dropping one final `s`. Any other heading is ignored along with its cells: a misspelling such as `replcaes`, other words such as `Weight (kg)`, or `Item #` beside `item`.
 - **A stray quote.** A lone `"` in two rows, such as a ditto mark, makes one cell of all that's between them. So any cell is refused that has a line break and at least as many commas as there are between the header's columns. Other notes of several lines are fine. A real note with that many commas has to be reworded, and a swallowed row isn't caught if it was typed with too few commas.
 - **A point for thousands.** An amount or a booked figure with exactly three digits after the point is refused, since `1.500` may mean 1500. `1500.0000` is fine. Quantities and weights may have three places, so **there `1.500` is one and a half.** Nor is it caught if a spreadsheet has already saved the amount as `1.5`. If a month was closed with such an amount, write it as it was booked, `1.50`, and put it right with a replacement.
+
+## What to watch for
+- **Give each shipment its own ref.** One that's used again shares its bills with the old goods. Hundreds of bills on one ref are also far slower than "rows times closes": two years of daily bills on one ref take about 100 s and 3 GB, and with a ref for each day, under a second.
+- **A customer's return that goes on to the supplier may leave at another shipment's cost.** Buy one unit for 10.00 as S1, sell it, and buy one for 100.00 as S2. If the customer returns it and it goes back on S1 for 10.00, oldest first sends back S2's unit. The stock is then 10.00, and the cost of goods sold is 90.00.
+- **A credit on a part-delivered shipment may have to go below the `close`.** Above it, the credit falls on just the lines that are above it too, and the ledger is refused if that takes one below zero.
+- **One credit for several bills can leave a cent on a line. Voiding the bills doesn't.** Each charge is rounded by itself, so three lines of 10.00, with two bills of 10.00 and a credit of 20.00, end at 10.01, 9.99 and 10.00.
 
 ## At a month's end
 A `close` can record what you booked, in three optional columns. If the ledger ever stops giving those figures, as when sorting lifts a late bill above the `close`, there's no report. The message names the first such `close`, with the recorded figures and the present ones.
@@ -99,7 +107,7 @@ January stays as it was booked. The freight is spread again and the sales are co
 - `roundings`: each share that was rounded, with its line in the ledger. Those of the `final` recalculation come first. Then come those made in working out each `close`, marked with its month, unless a final row or an earlier close's says the same. The full report only counts these.
 - `amendments`: two rows for each replacement or void, in the order entered. The named row is `was`, and the new one is `now`. "Last close" is the month of the last `close` above the new row. The full report only counts these too, if there are any.
 
-On our test machine, 108,000 rows with 36 closes take 8 s and 220 MB, and a million rows with 12 closes take 43 s and 1.6 GB. Time grows with rows times closes. Putting 3,500 rows right, each just after its own close, adds about a tenth. An amendment to a much older row costs more, as a very late bill does, since each later share of its item is worked out and listed again: 3,600 spread over all the earlier months add about a third with 1,000 items, and triple the time and memory with 20.
+On our test machine, 108,000 rows with 36 closes take 8 s and 220 MB, and a million rows with 12 closes take 43 s and 1.6 GB. Time grows with rows times closes, as long as each shipment has its own ref. Putting 3,500 rows right, each just after its own close, adds about a tenth. An amendment to a much older row costs more, as a very late bill does, since each later share of its item is worked out and listed again: 3,600 spread over all the earlier months add about a third with 1,000 items, and triple the time and memory with 20.
 
 ## The stock at a month's end
 `--table stock --month 2026-01` lists the stock at the end of that month's last day, as text or with `--csv`. For the example, it prints:
@@ -110,7 +118,7 @@ On our test machine, 108,000 rows with 36 closes take 8 s and 220 MB, and a mill
     tea            0          0.00            0.00
 
 - It counts the purchases, sales and returns dated in that month or before, and those purchases' shares of their shipments' charges, whatever the bills' dates.
-- **A closed month is listed as it was booked.** A bill, a replacement, a void or any other row that's entered below its `close` doesn't change its list, and counts from the first open month on. So the example's late freight is in February's list, and not in January's. Open or closed, a list adds up to that month's Closing in the months table.
+- **A closed month is listed as it was booked.** A bill, a replacement, a void or any other row that's entered below its `close` doesn't change its list, and counts from the first open month on. There's no option to show those corrections in it. So the example's late freight is in February's list, and not in January's. Open or closed, a list adds up to that month's Closing in the months table.
 - An item that was first bought later is left out, and one that had sold out has zeros.
 - Any month may be named. The whole ledger is still checked, so a mistake in a later month is refused.
 
@@ -136,13 +144,15 @@ These hold under both methods, for every ledger that gets a report. The numbers 
 
 **With `--month`,** a closed month is costed from the rows above the first `close` that covers it, and an open month from all the rows that still count. The list has each item that those rows name by the month's end, once, valued at that day. An item with no units then has no value. There's no list unless the whole ledger passes its checks. It's only tested that the list adds up to the months table's Closing, and so agrees with what a `close` recorded, and that the `roundings` table covers its roundings.
 
+**That no ledger within the size limits overflows is only tested.** One part is proved: the function that adds up the entries for `months` and `totals` can't overflow if its answer fits, however many entries there are.
+
 **Checked on every call:** nothing is proved of the Python, so there's no report unless each of its answers passes a check. A share for a sale or a return has to be the nearest cent. A charge's shares have to add up to it, and each be within a cent of exact. That's a cent for each charge, so a line with many can be several cents out. A share has to be marked as rounded exactly when it was.
 
 **Also only tested:**
-- reading the CSV and the options, giving a report for every valid ledger, and refusing the others
+- reading the CSV and the options, the checks for slips, giving a report for every valid ledger, and refusing the others
 - which way half a cent goes, and which lines get a charge's spare cents
 - the cells of `roundings` and `amendments` other than their amounts, and the order and repeats of a close's roundings
 - the stock table's printed quantities, and its list of items without `--month`
 - titles, headings, the full report's counts, the layout as text or CSV, messages and exit codes
 
-For generated ledgers, every cell of every table is compared with an independent model, in src/model.tests and src/model_entries.tests. Other tests in src/report.tests add rows, replacements and voids below a close, move a bill across one, compare an amended ledger with one that was typed right, compare each month's list with the model, and add up the printed tables. src/closes.tests sorts and edits ledgers whose closes have figures. test/large.py runs the built program on three years of trade, with and without amendments, and test/growth.py checks that its time grows in step with each kind of row.
+For generated ledgers, every cell of every table is compared with an independent model, in src/model.tests and src/model_entries.tests. Other tests in src/report.tests add rows, replacements and voids below a close, move a bill across one, compare an amended ledger with one that was typed right, compare each month's list with the model, and add up the printed tables. src/closes.tests sorts and edits ledgers whose closes have figures. src/ledger_csv.tests tries each slip in every kind of cell, and src/size_limits.tests draws ledgers that are right at the size limits. test/large.py runs the built program on three years of trade, with and without amendments, and test/growth.py checks that its time grows in step with each kind of row.
