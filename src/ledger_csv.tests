@@ -43,21 +43,26 @@ table Extra | heading: Str {
   lookalike | "amounts"
 }
 
-test "other columns change nothing, whatever their headings, cells and places" (
+test "other columns change nothing, unless one of their cells may have swallowed a row" (
   extras: List<(Extra, u8, Text)>,
 ) {
   var rows = every_column.map(line => line.split(',').map(cell => Text(cell)))
   for (extra, place, cell) in extras {
     at = Int(place) % (rows[0].size + 1)
     for index, edit row in rows {
-      // A line break would change the rows' line numbers.
+      // A line feed would change the rows' line numbers.
       row.insert(at, if index == 0 { extra.heading } else { cell.replace("\n", "") })
     }
   }
 
   var writer = csv.Writer.for_programs(',')
   for row in rows { writer.write_row(row) }
-  expect parse(writer.take_text()) == parse(every_column.join("\n"))
+  text = writer.take_text()
+  if rows[1].any(cell => cell.has('\r') and cell.count(",") >= rows[0].size - 1) {
+    expect parse(text) fails Mistake { line: 2, message } and message == swallowed
+  } else {
+    expect parse(text) == parse(every_column.join("\n"))
+  }
 }
 
 test "a column that's read can't be there twice" {
