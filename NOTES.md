@@ -1,27 +1,20 @@
 # Notes
 
-## Open questions
-None.
-
 ## Rules that must always hold
 1. Purchases and charges equal the cost of goods sold plus remaining stock, to the cent, under both methods.
 2. An item with no units left has no value left, at the ledger's end or at any month's, and no item is worth less than nothing.
-3. A closed month's figures never change. Corrections to it appear in the first open month.
+3. A closed month stays as it was booked. No row below its `close`, not even a replacement or a void, changes its figures or its `--month` list. Corrections to it appear in the first open month.
 4. A charge is spread in full, and each line of its shipment bears its fair share, to within a cent.
 5. A late bill ends up costing the goods, sold or not, just as if it had come on time.
 6. Every rounding behind a printed figure is listed, in closed months too.
 7. No report is printed that disagrees with a figure recorded on a `close`.
 8. The final stock and totals are just those of a ledger typed right in the first place, with voided rows left out.
-9. No replacement or void changes a month that was closed above it.
-10. Every replacement and void is listed.
-11. A closed month's `--month` list stays as it was booked. There's no option to show later corrections.
-12. No ledger within the size limits overflows.
-13. The checks for slips only refuse a ledger. They change no figure of one that they accept.
+9. Every replacement and void is listed.
+10. No ledger within the size limits overflows.
 
 ## Other rules
 - Movements are costed in date order, and in the file's order within a day.
 - Half a cent rounds up. The units that stay keep the rest of the value, so the last ones out take all that's left.
-- A charge belongs to the month in which its goods arrived, whatever the bill's own date.
 - A charge's spare cents go to the largest remainders. A tie goes to the purchase that arrived first.
 - Spreading by value goes by the purchase price, without earlier charges.
 - A charge covers every purchase with its ref, including those entered after it and units that went back to the supplier.
@@ -31,10 +24,9 @@ None.
 - A credit has one basis, so cancelling goods by value and their freight by weight takes two credits.
 - Stock can't go below zero. A ledger that takes it there is refused.
 - A customer's return comes back at the recalculated cost of its sale. Under oldest first it's then the newest stock.
-- A return to a supplier leaves at the current average, or under oldest first from what's left of its own shipment and then from the oldest stock.
+- Under oldest first, a return to a supplier leaves from what's left of its own shipment and then from the oldest stock.
 - A supplier's refund is taken off purchases. What it doesn't refund of the units' cost, such as freight, is cost of goods sold.
 - Returns can't exceed what their sale or shipment had of that item. Rows with the same kind, ref and item count as one for that.
-- Any row dated in a closed month and entered below its `close` is a correction, as a late charge is.
 - The rows that count at a `close` have to be possible on their own, for the months that it closes. A replacement or void below it can't make up for that, even by supplying a missing weight.
 - A `close`'s booked figures are compared once the ledger has no other mistake.
 - A close's roundings include a charge's shares for purchases that are above it but dated in an open month. Two alike in one close are both listed.
@@ -42,9 +34,7 @@ None.
 - Messages and the roundings table give a replacement's own line.
 - `replaces` is matched against every row above, including closes, voids and rows that no longer count. So a replacement that repeats its named row's id can't itself be named until it's given another.
 - An item with no rows left leaves the stock table, and what was booked for it in closed months is reversed.
-- `--month` lists a closed month from the rows that counted at the first `close` that covers it, and an open month from those that count in the end. So its values add up to that month's Closing in the months table.
 - The months table leaves out months in which nothing was booked.
-- Python works out just the shares, which are all that can round. Stet reads, adds and subtracts whole cents.
 - CSV output has no byte-order mark.
 - The check for a stray quote covers the header and the columns that are ignored. A line break there is a line feed or a carriage return.
 - A header that names one of the ledger's columns twice is refused, even if case or spaces make the two headings differ.

@@ -34,7 +34,7 @@ Under moving average, a return to a supplier leaves at the current average, whic
 To close a month and all before it, add a `close` row dated that month's last day. The rows above it are what was known at the close, so **add new rows at the bottom, whatever their dates, and never sort the file.**
 
 ## Slips that are refused
-Each of these checks names the line on which the row begins. They cover rows that were replaced or voided too, so **mend such a slip in the row itself.** They can't catch every slip.
+Each of these checks names the line on which the row begins. They cover rows that were replaced or voided too, so **mend such a slip in the row itself.** They only refuse a ledger, and change no figure of one that they accept. They can't catch every slip.
 
 - **A code that may have lost digits.** A spreadsheet can save two barcodes as the same `4.00638E+12`. So an `item`, `ref`, `id` or `replaces` is refused if it's digits, optionally a point and more digits, then `E+` or `e+`, and digits. Codes such as `12E3` are fine. Keep those columns as text, since other damage isn't caught: lost leading zeros, last digits turned to zeros, a code turned into a date, or `4,00638E+12` with a comma.
 - **A heading that's nearly right.** If the header lacks one of the ledger's columns, a heading that nearly names it is refused, such as `replace` or `booked cogs`. "Nearly" means the same after ignoring case, dropping all but the letters a to z, and then dropping one final `s`. Any other heading is ignored along with its cells: a misspelling such as `replcaes`, other words such as `Weight (kg)`, or `Item #` beside `item`.
@@ -131,20 +131,18 @@ These hold under both methods, for every ledger that gets a report. The numbers 
 
 1. **Nothing is lost.** Purchases, less refunds, plus charges equal the cost of goods sold plus remaining stock, to the cent. Each month and each correction balances too.
 2. **No units, no value.** An item has the units that came in less those that went out. With none left it has no value, and it never has a negative quantity or value. Units taken from a batch get their share of its value, to the nearest cent.
-3. **Closed months stay closed.** For each item, the months up to a `close` are booked from the rows above that `close`, whatever is added below it. A bill among those rows waits unless some of its goods came in those months, and it has a value or weight to be spread by. Every correction is booked in a month that a `close` left as the first open one. That two separate runs print a closed month alike is only tested.
+3. **Closed months stay closed.** For each item, the months up to a `close` are booked from the rows above that `close`, whatever is added below it. A replacement or void below a `close` takes no row away from it. A bill among those rows waits unless some of its goods came in those months, and it has a value or weight to be spread by. Every correction is booked in a month that a `close` left as the first open one. That two separate runs print a closed month alike is only tested.
 4. **A charge falls on its own shipment.** In the final costs, only that shipment's purchases bear it, by their weights or prices. Each purchase's price and share are booked to its own item, in the month of its date.
 5. **A late bill is costed like any other.** The final costs are worked out from all the goods and all the bills, taking no notice of closes. For each item and month, what was booked plus its corrections comes to those costs. That moving a bill in the file changes no final cost is only tested.
 6. **No rounding is dropped.** The `roundings` table has the amount of each share that was rounded, in the final costs or for a `close`, and nothing else. A charge's shares are listed once, and it's only tested that both methods use the same ones.
 7. **What a close recorded still holds.** Its two booked figures are checked on every run, and there's no report whose months table disagrees with them. That check refuses only a `close` that differs, and names the first. That the booked cells change no figure is only tested.
 8. **An amended row stops counting.** The final costs come from just the rows that aren't replaced or voided, in date order. It's only tested that `replaces` picks out the right row, that the replacement takes that row's place within a day, and that the result is that of a ledger typed right in the first place.
-9. **A close knows only the amendments above it.** A replacement or void below a `close` takes no row away from it.
-10. **Every amendment is listed.** The `amendments` table has two rows for each replacement or void, in order, with the old amount and the new.
+9. **Every amendment is listed.** The `amendments` table has two rows for each replacement or void, in order, with the old amount and the new.
+10. **That no ledger within the size limits overflows is only tested.** One part is proved: the function that adds up the entries for `months` and `totals` can't overflow if its answer fits, however many entries there are.
 
 **The tables show the books.** The amounts in `stock`, `totals`, `months` and `corrections` are the ones that were worked out. The items' values add up to the closing stock in `totals`. Each month opens where the one before it closed. Its late costs and its COGS correction are the sums of the `corrections` rows that are booked in it.
 
 **With `--month`,** a closed month is costed from the rows above the first `close` that covers it, and an open month from all the rows that still count. The list has each item that those rows name by the month's end, once, valued at that day. An item with no units then has no value. There's no list unless the whole ledger passes its checks. It's only tested that the list adds up to the months table's Closing, and so agrees with what a `close` recorded, and that the `roundings` table covers its roundings.
-
-**That no ledger within the size limits overflows is only tested.** One part is proved: the function that adds up the entries for `months` and `totals` can't overflow if its answer fits, however many entries there are.
 
 **Checked on every call:** nothing is proved of the Python, so there's no report unless each of its answers passes a check. A share for a sale or a return has to be the nearest cent. A charge's shares have to add up to it, and each be within a cent of exact. That's a cent for each charge, so a line with many can be several cents out. A share has to be marked as rounded exactly when it was.
 
