@@ -63,8 +63,138 @@ fn stock_of(ledger: Str) -> CommandResult {
   run_command("ledger.csv --table stock --csv")
 }
 
+fn success(lines: [Str]) -> CommandResult { CommandResult { stdout: "{lines.join("\n")}\n" } }
+
 fn refusal(message: Str) -> CommandResult {
   CommandResult { exit_code: 1, stderr: "stockcost: {message}\n" }
+}
+
+test "a return to a supplier takes its own shipment's units, or else the oldest" with scenarios {
+  with_tool(() => {
+    write_file("returns", csv_of([
+      "2026-01-05,purchase,S1,tea,10,100.00,,",
+      "2026-01-06,purchase,S2,tea,10,300.00,,",
+      "2026-01-07,charge,S2,,,20.00,,value",
+      "2026-01-10,sale,I1,tea,4,,,",
+      "2026-01-12,supplier_return,S2,tea,3,90.00,,",
+      "2026-01-15,sale,I2,tea,8,,,",
+      "2026-01-20,supplier_return,S1,tea,2,20.00,,",
+    ]))
+    expect run_command("returns --table totals --csv") == success([
+      "Method,Purchases,Charges,Cost of goods sold,Closing stock",
+      "oldest first,290.00,20.00,214.00,96.00",
+      "moving average,290.00,20.00,247.00,63.00",
+    ])
+  })
+}
+
+test "a late bill follows a customer's return back into stock, as the newest" with scenarios {
+  with_tool(() => {
+    write_file("returned", csv_of([
+      "2026-01-05,purchase,S1,tea,10,100.00,,",
+      "2026-01-10,sale,I1,tea,6,,,",
+      "2026-01-12,purchase,S2,tea,10,200.00,,",
+      "2026-01-15,customer_return,I1,tea,2,,,",
+      "2026-01-20,sale,I2,tea,14,,,",
+      "2026-01-31,close,,,,,,",
+      "2026-02-09,charge,S1,,,30.00,,value",
+    ]))
+    expect run_command("returned --table corrections --csv") == success([
+      "Method,Book in,For,Item,Purchases,Charges,Cost of goods sold,Stock",
+      "oldest first,2026-02,2026-01,tea,0.00,30.00,24.00,6.00",
+      "moving average,2026-02,2026-01,tea,0.00,30.00,27.75,2.25",
+    ])
+  })
+}
+
+test "a spare cent goes to the largest remainder, or else to the first to arrive" with scenarios {
+  with_tool(() => {
+    expect stock_of(csv_of([
+      "2026-01-06,purchase,S1,tea,1,10.00,1,",
+      "2026-01-05,purchase,S1,rice,1,10.00,1,",
+      "2026-01-06,purchase,S1,salt,1,10.00,1,",
+      "2026-01-07,charge,S1,,,1.00,,weight",
+      "2026-01-08,purchase,S2,oats,1,10.00,,",
+      "2026-01-08,purchase,S2,wheat,1,20.00,,",
+      "2026-01-09,charge,S2,,,0.10,,value",
+    ]))
+      == success([
+        "Item,Quantity,Oldest first,Moving average",
+        "oats,1,10.03,10.03",
+        "rice,1,10.34,10.34",
+        "salt,1,10.33,10.33",
+        "tea,1,10.33,10.33",
+        "wheat,1,20.07,20.07",
+      ])
+  })
+}
+
+test "two credits that cancel a shipment leave each of its items at nothing" with scenarios {
+  with_tool(() => {
+    expect stock_of(csv_of([
+      "2026-01-05,purchase,S1,tea,1,100.00,,",
+      "2026-01-05,purchase,S1,rice,1,100.00,,",
+      "2026-01-05,purchase,S1,salt,1,100.00,,",
+      "2026-01-06,charge,S1,,,-100.00,,value",
+      "2026-01-07,charge,S1,,,-200.00,,value",
+    ]))
+      == success([
+        "Item,Quantity,Oldest first,Moving average",
+        "rice,1,0.00,0.00",
+        "salt,1,0.00,0.00",
+        "tea,1,0.00,0.00",
+      ])
+  })
+}
+
+test "a spreadsheet's export is valued, with its own headings and blank rows" with scenarios {
+  with_tool(() => {
+    lines = [
+      "\u{feff}Kind, Date ,Note,Item,Ref,Quantity,Amount",
+      "purchase,2026-01-05,by sea,=A1,S1,1.5,3",
+      ",,,,,,",
+      "purchase,2026-01-05,,tea,S1,2,8.00",
+    ]
+    expect stock_of("{lines.join("\r\n")}\r\n") == success([
+      "Item,Quantity,Oldest first,Moving average",
+      `"'=A1","1.5","3.00","3.00"`,
+      "tea,2,8.00,8.00",
+    ])
+  })
+}
+
+test "a customer can't return more than is left of the sale" with scenarios {
+  with_tool(() => {
+    write_file("returns", csv_of([
+      "2026-01-05,purchase,S1,tea,10,100.00,,",
+      "2026-01-10,sale,I1,tea,4,,,",
+      "2026-01-12,customer_return,I1,tea,3,,,",
+      "2026-01-14,customer_return,I1,tea,2,,,",
+    ]))
+    expect run_command("returns") == refusal("line 5: only 1 of tea left to return from I1")
+  })
+}
+
+test "a charge by weight needs the weight of every line of its shipment" with scenarios {
+  with_tool(() => {
+    write_file("unweighed", csv_of([
+      "2026-01-05,purchase,S1,tea,10,100.00,5,",
+      "2026-01-05,purchase,S1,rice,10,50.00,,",
+      "2026-01-09,charge,S1,,,30.00,,weight",
+    ]))
+    expect run_command("unweighed")
+      == refusal("line 3: weight is missing, and the charge on line 4 is spread by weight")
+  })
+}
+
+test "a credit counts toward the size limit, as a bill does" with scenarios {
+  with_tool(() => {
+    write_file("huge", csv_of([
+      "2026-01-05,purchase,S1,tea,1,10000000000000000.00,,",
+      "2026-01-09,charge,S1,,,-0.01,,value",
+    ]))
+    expect run_command("huge") == refusal("line 3: the amount column is too large to add up")
+  })
 }
 
 test "two barcodes that a spreadsheet shortened aren't taken for one item" with scenarios {
