@@ -1,10 +1,11 @@
 // The books under one costing method. They're replayed at each close with what was known then, and
 // once more with the whole ledger. Only what differs from the replay before is booked.
 import time { YearMonth }
-import ./charges { allocate, bills_due, is_due }
+import ./charges { allocate }
 import ./decimals { Money }
 import ./flows { Figure, Flow }
 import ./ledger { Close, Counted, Ledger, Method, Mistake, month_of }
+import ./period { Period }
 import ./replay { ItemMonth, Replay, counts_units, figure_in }
 import ./shares { Rounding }
 
@@ -267,20 +268,16 @@ proof fn journal_balances(journal: [Entry]) {
 fn replay_at(close: Close, known: Counted, method: Method) -> Reckoning {
   spec closed = known.movements.filter(movement => month_of(movement.date) < close.first_open)
   claim before Replay.of(movements, _, used) { used == method and movements == closed }
-
-  // Every bill counts once any of its goods have arrived and there's something to spread it by.
-  // It's spread over all the goods that are known.
-  claim before allocate(movements, counted) {
-    movements == known.movements
-      and counted == known.charges.filter(bill => is_due(bill, known.movements, closed))
+  claim before Period.through(month, rows) {
+    month.plus_months(1) == close.first_open and rows == known
   }
 
   claim if succeeds {
-    any allocate(_, _) returned spread {
+    any Period.through(_, _) returned period {
       any Replay.of(_, borne, _) returned replay {
-        borne.is_prefix_of(spread.charges)
+        borne == period.borne
           and identical(result.replay, replay)
-          and result.charge_roundings == spread.roundings
+          and result.charge_roundings == period.charge_roundings
       }
     }
   }
@@ -289,11 +286,9 @@ fn replay_at(close: Close, known: Counted, method: Method) -> Reckoning {
     every key, _ in result.replay.flows { key.month < close.first_open }
   }
 
-  count = known.movements.partition_point(movement => month_of(movement.date) < close.first_open)
   {
-    allocation = allocate(known.movements, bills_due(known.charges, known.movements, count))
-    replay = Replay.of(known.movements[..count], allocation.charges[..count], method)
-    Reckoning { replay, charge_roundings: allocation.roundings }
+    period = Period.through(close.month(), known)
+    Reckoning { replay: period.replay(method), charge_roundings: period.charge_roundings }
   } catch Mistake(e) {
     fail Mistake {
       ..e,

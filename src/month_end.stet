@@ -1,8 +1,8 @@
 // The stock at the end of a month's last day.
 import time { YearMonth }
-import ./charges { allocate, bills_due, is_due }
 import ./closes { newly_closes }
-import ./ledger { Counted, Ledger, Movement, month_of }
+import ./ledger { Counted, Ledger }
+import ./period { Period, dated_through }
 import ./replay { Replay, counts_units }
 
 pub data MonthEnd { fifo: Replay, average: Replay }
@@ -18,10 +18,6 @@ pub fn known_for(month: YearMonth, book: Ledger) -> Counted {
   book.above(close.line)
 }
 
-pub spec fn dated_through(month: YearMonth, known: Counted) -> [Movement] {
-  known.movements.filter(movement => month_of(movement.date) <= month)
-}
-
 pub fn MonthEnd.of(month: YearMonth, known: Counted) -> MonthEnd {
   spec goods = dated_through(month, known)
   claim if succeeds {
@@ -29,13 +25,9 @@ pub fn MonthEnd.of(month: YearMonth, known: Counted) -> MonthEnd {
   }
 
   // Those goods are costed with their shares of their shipments' bills, whatever the bills' dates.
-  claim before allocate(movements, bills) {
-    movements == known.movements
-      and bills == known.charges.filter(bill => is_due(bill, known.movements, goods))
-  }
-
+  claim before Period.through(named, rows) { named == month and rows == known }
   claim before Replay.of(movements, borne, _) {
-    movements == goods and any allocate(_, _) returned spread { borne.is_prefix_of(spread.charges) }
+    movements == goods and any Period.through(_, _) returned period { borne == period.borne }
   }
 
   claim if succeeds {
@@ -45,13 +37,6 @@ pub fn MonthEnd.of(month: YearMonth, known: Counted) -> MonthEnd {
       }
   }
 
-  count = known.movements.partition_point(movement => month_of(movement.date) <= month)
-  prove known.movements[..count] == goods
-
-  // A bill is spread over its whole shipment, so the lines that come later keep their shares.
-  allocation = allocate(known.movements, bills_due(known.charges, known.movements, count))
-  MonthEnd {
-    fifo: Replay.of(known.movements[..count], allocation.charges[..count], :fifo),
-    average: Replay.of(known.movements[..count], allocation.charges[..count], :average),
-  }
+  period = Period.through(month, known)
+  MonthEnd { fifo: period.replay(:fifo), average: period.replay(:average) }
 }

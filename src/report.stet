@@ -8,8 +8,9 @@ import ./decimals { Decimals, Money }
 import ./flows { Flow }
 import ./items { Item }
 import ./ledger { Amendment, Ledger, Method, show_quantity }
-import ./month_end { MonthEnd, dated_through, known_for }
+import ./month_end { MonthEnd, known_for }
 import ./months { Statement, corrections, statements }
+import ./period { dated_through }
 import ./replay { items_in, units_left }
 import ./shares { Rounding }
 import ./tables { Table }
