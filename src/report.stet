@@ -1,19 +1,21 @@
 // What the accountant gets: the books under both methods, as tables.
 import time { YearMonth }
-import ./amendments { amendment_rows, lists_amendments }
+import ./amendments_table { amendments_table, lists_amendments }
 import ./answer_cache { AnswerCache }
-import ./books { Books, Entry }
+import ./books { Books }
 import ./closes { check_booked, still_holds }
-import ./decimals { Decimals, Money }
-import ./flows { Flow }
-import ./items { Item }
-import ./ledger { Amendment, Ledger, Method, show_quantity }
+import ./corrections_table { corrections_table, lists_corrections }
+import ./decimals { Decimals }
+import ./ledger { Amendment, Ledger, Method }
 import ./month_end { MonthEnd, known_for }
-import ./months { Statement, corrections, statements }
+import ./months { statements }
+import ./months_table { lists_months, month_adds_up, months_table }
 import ./period { dated_through }
 import ./replay { items_in, units_left }
 import ./shares { Rounding }
-import ./tables { Table }
+import ./stock_table { have_same_units, names_in, shows_stock, stock_table }
+import ./tables { Table, shows }
+import ./totals_table { lists_totals, totals_table }
 
 pub type Section = stock | totals | months | corrections | roundings | amendments
 
@@ -21,12 +23,6 @@ pub type Report { fifo: Books, average: Books, amendments: List<Amendment> }
   claim @fifo.method is :fifo and @average.method is :average
   claim @fifo.close_roundings.size == @average.close_roundings.size
   claim have_same_units(@fifo.latest.items, @average.latest.items)
-
-// The stock table has one quantity for both methods.
-spec fn have_same_units(fifo: Map<Text, Item>, average: Map<Text, Item>) -> Bool {
-  fifo.keys() == average.keys()
-    and every name, item in fifo { average.get(name)?.stock.quantity() == item.stock.quantity() }
-}
 
 pub fn Report.of(book: Ledger) -> Report {
   // All that's proved of the books holds of the report's, for this very ledger.
@@ -123,31 +119,13 @@ pub fn Report.table(self, section: Section) -> Table {
     shows_stock(result.rows, @fifo.latest.items, @average.latest.items)
   }
 
-  claim if section is :totals {
-    result.rows.size == 2
-      and shows_totals(result.rows[0], @fifo)
-      and shows_totals(result.rows[1], @average)
-  }
-
+  claim if section is :totals { lists_totals(result.rows, @fifo, @average) }
+  claim if section is :months { lists_months(result.rows, @fifo, @average) }
   claim if section is :months {
     every cells in result.rows { month_adds_up(cells) }
   }
 
-  // These have the rows of oldest first, then those of moving average, and no others.
-  claim if section is :months {
-    count = statements(@fifo).size
-    count <= result.rows.size
-      and shows_statements(result.rows[..count], :fifo, statements(@fifo))
-      and shows_statements(result.rows[count..], :average, statements(@average))
-  }
-
-  claim if section is :corrections {
-    count = corrections(@fifo).size
-    count <= result.rows.size
-      and shows_corrections(result.rows[..count], :fifo, corrections(@fifo))
-      and shows_corrections(result.rows[count..], :average, corrections(@average))
-  }
-
+  claim if section is :corrections { lists_corrections(result.rows, @fifo, @average) }
   claim if section is :roundings {
     shows_roundings(result.rows, @roundings_through(@fifo.close_roundings.size))
   }
@@ -156,130 +134,17 @@ pub fn Report.table(self, section: Section) -> Table {
 
   match section {
     :stock => stock_table("Closing stock", @fifo.latest.items, @average.latest.items)
-    :totals => Table {
-      title: "Totals",
-      labels: ["Method"],
-      figures: ["Purchases", "Charges", "Cost of goods sold", "Closing stock"],
-      rows: [totals_row(@fifo), totals_row(@average)],
-    }
-    :months => Table {
-      title: "Months, as booked",
-      labels: ["Method", "Month", "Status"],
-      figures: [
-        "Opening", "Purchases", "Charges", "Late costs", "COGS", "COGS correction", "Closing",
-      ],
-      rows: month_rows(@fifo) + month_rows(@average),
-    }
-    :corrections => Table {
-      title: "Corrections to closed months",
-      labels: ["Method", "Book in", "For", "Item"],
-      figures: ["Purchases", "Charges", "Cost of goods sold", "Stock"],
-      rows: correction_rows(@fifo) + correction_rows(@average),
-    }
+    :totals => totals_table(@fifo, @average)
+    :months => months_table(@fifo, @average)
+    :corrections => corrections_table(@fifo, @average)
     :roundings => Table {
       title: "Rounded amounts",
       labels: ["Method", "Item", "As of"],
       figures: ["Line", "Unrounded", "Rounded"],
       rows: @rounding_rows(),
     }
-    :amendments => Table {
-      title: "Amendments",
-      labels: ["Last close", "Version", "Date", "Kind", "Ref", "Item", "Basis"],
-      figures: ["Line", "Quantity", "Amount", "Weight"],
-      rows: amendment_rows(@amendments),
-    }
+    :amendments => amendments_table(@amendments)
   }
-}
-
-fn stock_table(title: Str, fifo: Map<Text, Item>, average: Map<Text, Item>) -> Table {
-  proved require have_same_units(fifo, average)
-  claim shows_stock(result.rows, fifo, average)
-  claim is_permutation(names_in(result.rows), fifo.keys())
-  claim every cells in result.rows { is_worthless_if_gone(cells, fifo) }
-
-  names = fifo.keys().sorted()
-  proof sum_by_name(fifo, names)
-  proof sum_by_name(average, names)
-  var rows = List<List<Text>>()
-  for at, name in names {
-    invariant every cells in rows { shows_item(cells, fifo, average) }
-    invariant every cells in rows { is_worthless_if_gone(cells, fifo) }
-    invariant names_in(rows) == names[..at]
-    invariant rows.sum(cells => amount_in(cells.get(2) else ""))
-      == names[..at].sum(each => value_of(fifo, each))
-    invariant rows.sum(cells => amount_in(cells.get(3) else ""))
-      == names[..at].sum(each => value_of(average, each))
-
-    rows.push(stock_row(name, fifo, average))
-  }
-
-  Table { title, labels: ["Item"], figures: ["Quantity", "Oldest first", "Moving average"], rows }
-}
-
-spec fn value_of(items: Map<Text, Item>, name: Str) -> Money {
-  items.get(name)?.stock.value() else 0
-}
-
-proof fn sum_by_name(items: Map<Text, Item>, names: [Text]) {
-  require is_permutation(names, items.keys())
-  claim names.sum(name => value_of(items, name)) == items.values().sum(item => item.stock.value())
-}
-
-fn stock_row(item: Str, fifo: Map<Text, Item>, average: Map<Text, Item>) -> List<Text> {
-  proved require have_same_units(fifo, average)
-  claim shows_item(result, fifo, average) and result[0] == item
-
-  // With no units left, it's worth nothing under either method.
-  claim if fifo.get(item)?.stock.quantity() == 0 { shows(result[2], 0) and shows(result[3], 0) }
-
-  oldest_first = fifo[item].stock.on_hand()
-  averaged = average[item].stock.on_hand()
-  [item, show_quantity(oldest_first.quantity), "{oldest_first.value}", "{averaged.value}"]
-}
-
-fn totals_row(kept: Books) -> List<Text> {
-  claim shows_totals(result, kept)
-
-  row([kept.method.title], figures_of(Flow.total(kept.journal.map(entry => entry.flow))))
-}
-
-fn month_rows(kept: Books) -> List<List<Text>> {
-  claim shows_statements(result, kept.method, statements(kept))
-  claim every cells in result { month_adds_up(cells) }
-
-  statements(kept).map(statement => month_row(kept.method.title, statement))
-}
-
-fn month_row(method: Str, statement: Statement) -> List<Text> {
-  claim shows_statement(result, statement) and month_adds_up(result) and result[0] == method
-
-  status = if statement.is_closed { "closed" } else { "open" }
-  own = statement.own
-  late = statement.corrections
-  row(
-    [method, "{statement.month}", status],
-    [
-      statement.opening,
-      own.purchases,
-      own.charges,
-      late.purchases + late.charges,
-      own.sold,
-      late.sold,
-      statement.closing(),
-    ],
-  )
-}
-
-fn correction_rows(kept: Books) -> List<List<Text>> {
-  claim shows_corrections(result, kept.method, corrections(kept))
-
-  corrections(kept).map(entry => correction_row(kept.method.title, entry))
-}
-
-fn correction_row(method: Str, entry: Entry) -> List<Text> {
-  claim shows_correction(result, entry) and result[0] == method
-
-  row([method, "{entry.booked_in}", "{entry.month}", entry.item], figures_of(entry.flow))
 }
 
 fn Report.rounding_rows(self) -> List<List<Text>> {
@@ -312,98 +177,6 @@ fn rounding_rows(method: Str, as_of: Str, roundings: [Rounding]) -> List<List<Te
   claim shows_roundings(result, roundings)
 
   roundings.map(each => [method, each.item, as_of, "{each.line}", each.unrounded, "{each.amount}"])
-}
-
-fn figures_of(flow: Flow) -> List<Money> { [flow.purchases, flow.charges, flow.sold, flow.stock] }
-
-fn row(labels: List<Text>, figures: [Money]) -> List<Text> {
-  claim result.size == labels.size + figures.size and result[..labels.size] == labels
-  claim every at, figure in figures { shows(result[labels.size + at], figure) }
-
-  labels + figures.map(figure => figure.text())
-}
-
-// What the claims above mean by a cell's amount is what a reader would take from its text.
-spec fn shows(cell: Str, amount: Money) -> Bool {
-  Money.read(cell) is some(shown) and shown == amount
-}
-
-spec fn amount_in(cell: Str) -> Money { Money.read(cell) else 0 }
-
-// Each row has its item's values, and they add up to the value of all the items.
-spec fn shows_stock(rows: [List<Text>], fifo: Map<Text, Item>, average: Map<Text, Item>) -> Bool {
-  (every cells in rows { shows_item(cells, fifo, average) })
-    and rows.sum(cells => amount_in(cells.get(2) else ""))
-      == fifo.values().sum(item => item.stock.value())
-    and rows.sum(cells => amount_in(cells.get(3) else ""))
-      == average.values().sum(item => item.stock.value())
-}
-
-spec fn shows_item(cells: [Text], fifo: Map<Text, Item>, average: Map<Text, Item>) -> Bool {
-  cells.size == 4
-    and shows(cells[2], value_of(fifo, cells[0]))
-    and shows(cells[3], value_of(average, cells[0]))
-}
-
-spec fn names_in(rows: [List<Text>]) -> [Text] { rows.map(cells => cells.first() else "") }
-
-spec fn is_worthless_if_gone(cells: [Text], items: Map<Text, Item>) -> Bool {
-  cells.size == 4
-    and if (items.get(cells[0])?.stock.quantity() else 0) == 0 {
-      shows(cells[2], 0) and shows(cells[3], 0)
-    }
-}
-
-spec fn shows_totals(cells: [Text], kept: Books) -> Bool {
-  cells.size == 5
-    and cells[0] == kept.method.title
-    and shows(cells[1], kept.journal.sum(entry => entry.flow.purchases))
-    and shows(cells[2], kept.journal.sum(entry => entry.flow.charges))
-    and shows(cells[3], kept.journal.sum(entry => entry.flow.sold))
-    and shows(cells[4], kept.latest.items.values().sum(item => item.stock.value()))
-}
-
-spec fn shows_statements(rows: [List<Text>], method: Method, all: [Statement]) -> Bool {
-  rows.size == all.size and every at, statement in all {
-    shows_statement(rows[at], statement) and rows[at][0] == method.title
-  }
-}
-
-spec fn shows_statement(cells: [Text], statement: Statement) -> Bool {
-  cells.size == 10
-    and cells[1] == statement.month.text()
-    and (cells[2] == "closed") == statement.is_closed
-    and shows(cells[3], statement.opening)
-    and shows(cells[4], statement.own.purchases)
-    and shows(cells[5], statement.own.charges)
-    and shows(cells[6], statement.corrections.purchases + statement.corrections.charges)
-    and shows(cells[7], statement.own.sold)
-    and shows(cells[8], statement.corrections.sold)
-    and shows(cells[9], statement.opening + statement.own.stock + statement.corrections.stock)
-}
-
-// The opening stock and all that was spent equal the cost of goods sold and the closing stock.
-spec fn month_adds_up(cells: [Text]) -> Bool {
-  cells.size == 10
-    and amount_in(cells[3]) + amount_in(cells[4]) + amount_in(cells[5]) + amount_in(cells[6])
-      == amount_in(cells[7]) + amount_in(cells[8]) + amount_in(cells[9])
-}
-
-spec fn shows_corrections(rows: [List<Text>], method: Method, all: [Entry]) -> Bool {
-  rows.size == all.size and every at, entry in all {
-    shows_correction(rows[at], entry) and rows[at][0] == method.title
-  }
-}
-
-spec fn shows_correction(cells: [Text], entry: Entry) -> Bool {
-  cells.size == 8
-    and cells[1] == entry.booked_in.text()
-    and cells[2] == entry.month.text()
-    and cells[3] == entry.item
-    and shows(cells[4], entry.flow.purchases)
-    and shows(cells[5], entry.flow.charges)
-    and shows(cells[6], entry.flow.sold)
-    and shows(cells[7], entry.flow.stock)
 }
 
 // The final roundings, and then those of the first `count` closes.

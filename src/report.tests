@@ -1,5 +1,6 @@
 // What has to be true of every report. Each test reads the printed tables of generated ledgers.
 import csv
+import ./decimals { Money }
 import ./drawn { Changes, Steps, amend, amended_report_of, draw, printed, printed_at, report_of }
 import ./ledger { Basis, Method, Mistake }
 import ./model { Cents, Measure, Month, Row, is_valid, show_month }

@@ -2,6 +2,7 @@
 import time { Date }
 import ./decimals { Money }
 import ./ledger { Amendment, Movement, Row, show_quantity }
+import ./tables { Table }
 
 // Whether there are just two rows for each amendment, in order: the named row's and its own.
 pub spec fn lists_amendments(rows: [List<Text>], amendments: [Amendment]) -> Bool {
@@ -29,8 +30,8 @@ spec fn amount_of(row: Row) -> Money? {
   }
 }
 
-pub fn amendment_rows(amendments: [Amendment]) -> List<List<Text>> {
-  claim lists_amendments(result, amendments)
+pub fn amendments_table(amendments: [Amendment]) -> Table {
+  claim lists_amendments(result.rows, amendments)
 
   var rows = List<List<Text>>()
   for amendment in amendments {
@@ -39,7 +40,12 @@ pub fn amendment_rows(amendments: [Amendment]) -> List<List<Text>> {
     rows.push(version_row(last_close, "now", amendment.now))
   }
 
-  rows
+  Table {
+    title: "Amendments",
+    labels: ["Last close", "Version", "Date", "Kind", "Ref", "Item", "Basis"],
+    figures: ["Line", "Quantity", "Amount", "Weight"],
+    rows,
+  }
 }
 
 fn version_row(last_close: Str, version: Str, row: Row) -> List<Text> {
