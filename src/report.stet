@@ -6,13 +6,13 @@ import ./books { Books }
 import ./closes { check_booked, still_holds }
 import ./corrections_table { corrections_table, lists_corrections }
 import ./decimals { Decimals }
-import ./ledger { Amendment, Ledger, Method }
+import ./ledger { Amendment, Ledger }
 import ./month_end { MonthEnd, known_for }
 import ./months { statements }
 import ./months_table { lists_months, month_adds_up, months_table }
 import ./period { dated_through }
 import ./replay { items_in, units_left }
-import ./shares { Rounding }
+import ./roundings_table { count_roundings, lists_roundings, roundings_table }
 import ./stock_table { have_same_units, names_in, shows_stock, stock_table }
 import ./tables { Table, shows }
 import ./totals_table { lists_totals, totals_table }
@@ -101,11 +101,7 @@ pub fn Report.summary(self) -> Text {
     if section is not :roundings | :amendments { text.add("{@table(section).as_text()}\n") }
   }
 
-  count = @fifo.charge_roundings.size
-    + @fifo.latest.roundings.size
-    + @average.latest.roundings.size
-    + @fifo.close_roundings.sum(close => close.charges.size + close.costs.size)
-    + @average.close_roundings.sum(close => close.costs.size)
+  count = count_roundings(@fifo, @average)
   text.add("Rounded amounts: {count} (--table roundings lists them)\n")
   if not @amendments.is_empty() {
     text.add("Amendments: {@amendments.size} (--table amendments lists them)\n")
@@ -126,10 +122,7 @@ pub fn Report.table(self, section: Section) -> Table {
   }
 
   claim if section is :corrections { lists_corrections(result.rows, @fifo, @average) }
-  claim if section is :roundings {
-    shows_roundings(result.rows, @roundings_through(@fifo.close_roundings.size))
-  }
-
+  claim if section is :roundings { lists_roundings(result.rows, @fifo, @average) }
   claim if section is :amendments { lists_amendments(result.rows, @amendments) }
 
   match section {
@@ -137,67 +130,7 @@ pub fn Report.table(self, section: Section) -> Table {
     :totals => totals_table(@fifo, @average)
     :months => months_table(@fifo, @average)
     :corrections => corrections_table(@fifo, @average)
-    :roundings => Table {
-      title: "Rounded amounts",
-      labels: ["Method", "Item", "As of"],
-      figures: ["Line", "Unrounded", "Rounded"],
-      rows: @rounding_rows(),
-    }
+    :roundings => roundings_table(@fifo, @average)
     :amendments => amendments_table(@amendments)
   }
-}
-
-fn Report.rounding_rows(self) -> List<List<Text>> {
-  claim shows_roundings(result, @roundings_through(@fifo.close_roundings.size))
-
-  var rows =
-    rows_as_of("final", @fifo.charge_roundings, @fifo.latest.roundings, @average.latest.roundings)
-  for at, close in @fifo.close_roundings {
-    average = @average.close_roundings[at]
-    rows.append(rows_as_of("{close.month}", close.charges, close.costs, average.costs))
-  }
-
-  rows
-}
-
-fn rows_as_of(
-  as_of: Str,
-  charges: [Rounding],
-  fifo: [Rounding],
-  average: [Rounding],
-) -> List<List<Text>> {
-  claim shows_roundings(result, charges + fifo + average)
-
-  rounding_rows("both", as_of, charges)
-    + rounding_rows(Method.fifo.title, as_of, fifo)
-    + rounding_rows(Method.average.title, as_of, average)
-}
-
-fn rounding_rows(method: Str, as_of: Str, roundings: [Rounding]) -> List<List<Text>> {
-  claim shows_roundings(result, roundings)
-
-  roundings.map(each => [method, each.item, as_of, "{each.line}", each.unrounded, "{each.amount}"])
-}
-
-// The final roundings, and then those of the first `count` closes.
-spec fn Report.roundings_through(self, count: Int) -> [Rounding] {
-  if count > 0
-      and @fifo.close_roundings.get(count - 1) is some(fifo)
-      and @average.close_roundings.get(count - 1) is some(average) {
-    @roundings_through(count - 1) + (fifo.charges + fifo.costs + average.costs)
-  } else {
-    @fifo.charge_roundings + @fifo.latest.roundings + @average.latest.roundings
-  }
-}
-
-spec fn shows_roundings(rows: [List<Text>], all: [Rounding]) -> Bool {
-  rows.size == all.size and every at, rounding in all { shows_rounding(rows[at], rounding) }
-}
-
-spec fn shows_rounding(cells: [Text], rounding: Rounding) -> Bool {
-  cells.size == 6
-    and cells[1] == rounding.item
-    and cells[3].to_int() == rounding.line
-    and cells[4] == rounding.unrounded
-    and shows(cells[5], rounding.amount)
 }
