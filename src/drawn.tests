@@ -5,7 +5,8 @@ import ./ledger { Ledger }
 import ./ledger_csv
 import ./model { Cents, Day, Few, Item, Measure, Month, Ref, Row, RowKind, is_valid, show_month }
 import ./model_entries { Entered, entries_of, is_possible, standing }
-import ./report { Report, Section, stock_at }
+import ./month_end { stock_at }
+import ./report { Report, Section }
 import ./samples { amended_csv_of, ledger_of }
 
 // A row, and how far above the bottom of the ledger it goes. So a bill or a sale may be entered

@@ -5,7 +5,8 @@ import system
 import time { YearMonth }
 import ./ledger { Mistake }
 import ./ledger_csv
-import ./report { Report, Section, stock_at }
+import ./month_end { stock_at }
+import ./report { Report, Section }
 import ./shares { WrongAnswer }
 
 // Values stock oldest first and by moving average, with late charges carried through to goods sold.

@@ -1,14 +1,48 @@
-// The stock at the end of a month's last day.
+// Serves `--month`, which lists the stock at the end of a month's last day.
 import time { YearMonth }
+import ./answer_cache { AnswerCache }
 import ./closes { newly_closes }
+import ./decimals { Decimals }
 import ./ledger { Counted, Ledger }
 import ./period { Period, dated_through }
-import ./replay { Replay, counts_units }
+import ./replay { Replay, counts_units, items_in, units_left }
+import ./report { checked_report }
+import ./stock_table { names_in, shows_stock, stock_table }
+import ./tables { Table, shows }
 
-pub data MonthEnd { fifo: Replay, average: Replay }
+pub fn stock_at(month: YearMonth, book: Ledger) -> Table {
+  spec goods = dated_through(month, known_for(month, book))
+
+  // There's no list unless the whole ledger passes its checks.
+  claim if succeeds { checked_report(book) returned _ }
+
+  // It has each item that had come by then, once, with its values.
+  claim if succeeds { is_permutation(names_in(result.rows), items_in(goods)) }
+  claim if succeeds {
+    any MonthEnd.of(named, known) returned end {
+      named == month
+        and known == known_for(month, book)
+        and shows_stock(result.rows, end.fifo.items, end.average.items)
+    }
+  }
+
+  // An item with no units at the month's end has no value in the list.
+  claim if succeeds {
+    every cells in result.rows {
+      if units_left(goods, cells[0]) == 0 { shows(cells[2], 0) and shows(cells[3], 0) }
+    }
+  }
+
+  with Decimals = AnswerCache() {
+    // This refuses a mistake in any month, and leaves every share that's needed in the cache.
+    _ = checked_report(book)
+    end = MonthEnd.of(month, known_for(month, book))
+    stock_table("Closing stock at {month.last_day()}", end.fifo.items, end.average.items)
+  }
+}
 
 // The rows that a month's figures come from. Once it's closed, no later row may change them.
-pub fn known_for(month: YearMonth, book: Ledger) -> Counted {
+fn known_for(month: YearMonth, book: Ledger) -> Counted {
   claim if book.closes.all(close => close.first_open <= month) { result == book.final() }
   claim every at, close in book.closes {
     if newly_closes(book.closes, at, month) { result == book.above(close.line) }
@@ -18,7 +52,9 @@ pub fn known_for(month: YearMonth, book: Ledger) -> Counted {
   book.above(close.line)
 }
 
-pub fn MonthEnd.of(month: YearMonth, known: Counted) -> MonthEnd {
+data MonthEnd { fifo: Replay, average: Replay }
+
+fn MonthEnd.of(month: YearMonth, known: Counted) -> MonthEnd {
   spec goods = dated_through(month, known)
   claim if succeeds {
     counts_units(result.fifo.items, goods) and counts_units(result.average.items, goods)

@@ -1,5 +1,4 @@
 import ./ledger_csv
-import ./report { stock_at }
 import ./samples { amended_csv_of, csv_of }
 
 fn list_at(month: Str, ledger_text: Str) -> List<Text> {

@@ -1,5 +1,4 @@
 // What the accountant gets: the books under both methods, as tables.
-import time { YearMonth }
 import ./amendments_table { amendments_table, lists_amendments }
 import ./answer_cache { AnswerCache }
 import ./books { Books }
@@ -7,14 +6,11 @@ import ./closes { check_booked, still_holds }
 import ./corrections_table { corrections_table, lists_corrections }
 import ./decimals { Decimals }
 import ./ledger { Amendment, Ledger }
-import ./month_end { MonthEnd, known_for }
 import ./months { statements }
 import ./months_table { lists_months, month_adds_up, months_table }
-import ./period { dated_through }
-import ./replay { items_in, units_left }
 import ./roundings_table { count_roundings, lists_roundings, roundings_table }
-import ./stock_table { have_same_units, names_in, shows_stock, stock_table }
-import ./tables { Table, shows }
+import ./stock_table { have_same_units, shows_stock, stock_table }
+import ./tables { Table }
 import ./totals_table { lists_totals, totals_table }
 
 pub type Section = stock | totals | months | corrections | roundings | amendments
@@ -43,8 +39,9 @@ pub fn Report.of(book: Ledger) -> Report {
   with Decimals = AnswerCache() { checked_report(book) }
 }
 
-// Costs the whole ledger, and holds it against what its closes recorded.
-fn checked_report(book: Ledger) -> Report {
+// Costs the whole ledger, and holds it against what its closes recorded. Unlike Report.of, it
+// leaves the cache of shares to its caller, which can then go on using it.
+pub fn checked_report(book: Ledger) -> Report {
   claim if succeeds {
     (any Books.of(given, _) returned kept { given == book and identical(result.fifo, kept) })
       and any Books.of(given, _) returned kept { given == book and identical(result.average, kept) }
@@ -60,38 +57,6 @@ fn checked_report(book: Ledger) -> Report {
   average = Books.of(book, :average)
   check_booked(book.closes, statements(fifo), statements(average))
   Report { fifo, average, amendments: book.amendments }
-}
-
-// The stock table at the end of a month's last day.
-pub fn stock_at(month: YearMonth, book: Ledger) -> Table {
-  spec goods = dated_through(month, known_for(month, book))
-
-  // There's no list unless the whole ledger passes its checks.
-  claim if succeeds { checked_report(book) returned _ }
-
-  // It has each item that had come by then, once, with its values.
-  claim if succeeds { is_permutation(names_in(result.rows), items_in(goods)) }
-  claim if succeeds {
-    any MonthEnd.of(named, known) returned end {
-      named == month
-        and known == known_for(month, book)
-        and shows_stock(result.rows, end.fifo.items, end.average.items)
-    }
-  }
-
-  // An item with no units at the month's end has no value in the list.
-  claim if succeeds {
-    every cells in result.rows {
-      if units_left(goods, cells[0]) == 0 { shows(cells[2], 0) and shows(cells[3], 0) }
-    }
-  }
-
-  with Decimals = AnswerCache() {
-    // This refuses a mistake in any month, and leaves every share that's needed in the cache.
-    _ = checked_report(book)
-    end = MonthEnd.of(month, known_for(month, book))
-    stock_table("Closing stock at {month.last_day()}", end.fifo.items, end.average.items)
-  }
 }
 
 // Nearly every sale can have a rounding, so the summary only counts them, and the amendments.
