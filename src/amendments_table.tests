@@ -1,10 +1,8 @@
-import ./drawn { printed }
-import ./ledger_csv
-import ./report { Report }
+import ./printed { printed, report_of }
 import ./samples { amended_csv_of }
 
 test "each amendment is listed below the row that it names, in the order entered" {
-  valued = Report.of(ledger_csv.parse(amended_csv_of([
+  valued = report_of(amended_csv_of([
     "2026-01-05,purchase,S1,tea,10.500,100,2.50,,A,",
     "2026-01-09,charge,S1,,,30,,value,B,",
     "2026-01-20,sale,I1,tea,2,,,,C,",
@@ -14,7 +12,7 @@ test "each amendment is listed below the row that it names, in the order entered
     "2026-01-05,purchase,S1,tea,10.5,100.00,25,,,A",
     "2026-02-28,close,,,,,,,,",
     "2026-03-04,void,,,,,,,,D",
-  ])))
+  ]))
   expect valued.table(:amendments).as_csv().lines() == [
     "Last close,Version,Date,Kind,Ref,Item,Basis,Line,Quantity,Amount,Weight",
     "none,was,2026-01-09,charge,S1,,value,3,,30.00,",
@@ -30,9 +28,9 @@ test "each amendment is listed below the row that it names, in the order entered
 }
 
 test "an amendment that changes no figure is listed, and a zero isn't shown as an empty cell" {
-  valued = Report.of(ledger_csv.parse(amended_csv_of([
+  valued = report_of(amended_csv_of([
     "2026-01-05,purchase,S1,tea,100,0,0.0,,A,", "2026-01-05,purchase,S1,tea,100,0,,,,A",
-  ])))
+  ]))
   expect printed(valued, :amendments).map(cells => cells[8..].join(","))
     == ["100,0.00,0", "100,0.00,"]
 }

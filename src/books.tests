@@ -3,13 +3,13 @@ import ./samples { ledger_of }
 
 // Returns what's booked once January has been closed with half of a shipment sold. An entry reads
 // "booked in, for month: purchases charges sold stock".
-fn after_january(rows: [Str]) -> List<Text> {
-  book = ledger_of([
+fn after_january(rows: [Text]) -> List<Text> {
+  january: List<Text> = [
     "2026-01-05,purchase,S1,tea,10,100,,",
     "2026-01-06,sale,I1,tea,5,,,",
     "2026-01-31,close,,,,,,",
-    rows.join("\n"),
-  ])
+  ]
+  book = ledger_of(january + rows)
   var entries = Books.of(book, each(Method.all)).journal.map(describe)
   expect entries.remove(0) == "1 for 1: 100.00 0.00 50.00 50.00"
   entries

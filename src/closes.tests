@@ -1,26 +1,24 @@
 // What a close recorded is held against the ledger as it now stands.
 import ./decimals { Money }
-import ./drawn { Steps, draw, printed, report_of }
+import ./drawn { Steps, draw, drawn_csv }
 import ./ledger { Method, Mistake }
-import ./ledger_csv
 import ./model { Cents, Month, Row, is_valid, show_month }
 import ./model_entries { entries_of }
 import ./model_report
+import ./printed { cents_in, column_sum, printed, printed_lines, report_of }
 import ./report { Report, Section }
 import ./samples { booked_csv_of }
 
-fn booked_report(rows: [Str]) -> Report { Report.of(ledger_csv.parse(booked_csv_of(rows))) }
-
 test "a late bill is booked with the month that its correction is in" {
-  valued = booked_report([
+  valued = report_of(booked_csv_of([
     "2026-01-05,purchase,S1,tea,3,10.00,,,,,",
     "2026-01-20,sale,I1,tea,1,,,,,,",
     "2026-01-31,close,,,,,,,oldest first,3.33,6.67",
     "2026-01-28,charge,S1,,,2.00,,value,,,",
     "2026-02-10,sale,I2,tea,1,,,,,,",
     "2026-02-28,close,,,,,,,moving average,4.67,4.00",
-  ])
-  expect printed(valued, :months).map(cells => cells.join(",")) == [
+  ]))
+  expect printed_lines(valued, :months) == [
     "oldest first,2026-01,closed,0.00,10.00,0.00,0.00,3.33,0.00,6.67",
     "oldest first,2026-02,closed,6.67,0.00,0.00,2.00,4.00,0.67,4.00",
     "moving average,2026-01,closed,0.00,10.00,0.00,0.00,3.33,0.00,6.67",
@@ -29,33 +27,33 @@ test "a late bill is booked with the month that its correction is in" {
 }
 
 test "a close may cover several months, or one in which nothing was booked" {
-  valued = booked_report([
+  valued = report_of(booked_csv_of([
     "2026-01-05,purchase,S1,tea,10,100.00,,,,,",
     "2026-01-06,purchase,S2,tea,10,200.00,,,,,",
     "2026-01-20,sale,I1,tea,4,,,,,,",
     "2026-02-10,sale,I2,tea,6,,,,,,",
     "2026-03-31,close,,,,,,,moving average,150.00,150.00",
     "2026-04-30,close,,,,,,,oldest first,0.00,200.00",
-  ])
-  expect printed(valued, :stock).map(cells => cells.join(",")) == ["tea,10,200.00,150.00"]
+  ]))
+  expect printed_lines(valued, :stock) == ["tea,10,200.00,150.00"]
 }
 
 test "the first close that differs is named, whichever method it has" {
-  expect booked_report([
+  expect report_of(booked_csv_of([
     "2025-12-31,close,,,,,,,oldest first,0,0",
     "2026-01-05,purchase,S1,tea,3,10.00,,,,,",
     "2026-01-31,close,,,,,,,moving average,0,-10",
     "2026-02-28,close,,,,,,,oldest first,1,10",
-  ]) fails Mistake { line: 4, .. }
+  ])) fails Mistake { line: 4, .. }
 }
 
 test "booked figures don't count toward a ledger's limits" {
   most = "10000000000000000.00"
-  valued = booked_report([
+  valued = report_of(booked_csv_of([
     "2026-01-05,purchase,S1,tea,1,{most},,,,,",
     "2026-01-31,close,,,,,,,oldest first,0,{most}",
     "2026-02-28,close,,,,,,,oldest first,0,{most}",
-  ])
+  ]))
   expect printed(valued, :stock)[0][2] == most
 }
 
@@ -69,14 +67,10 @@ fn figures_for(rows: [Row], at: Int, method: Method) -> Figures {
   months = model_report.month_rows(entries_of(rows))
     .filter(cells => cells[0] == method.title and cells[1] <= last)
   newly_closed = months.filter(cells => cells[1] > already)
-  Figures {
-    method,
-    cogs: newly_closed.sum(cells => money(cells[7]) + money(cells[8])),
-    stock: if months.last() is some(cells) { money(cells[9]) } else { 0 },
-  }
+  cogs = column_sum(newly_closed, 7) + column_sum(newly_closed, 8)
+  stock = if months.last() is some(cells) { cents_in(cells[9]) } else { 0 }
+  Figures { method, cogs: Money.units(Int(cogs)), stock: Money.units(Int(stock)) }
 }
-
-fn money(cell: Str) -> Money { Money.read(cell) else panic("{cell} isn't an amount") }
 
 fn report_with(rows: [Row], recorded: Map<Month, Figures>) -> Report {
   lines = rows.map(row => if row.kind is :close and recorded.get(row.month) is some(booked) {
@@ -85,7 +79,7 @@ fn report_with(rows: [Row], recorded: Map<Month, Figures>) -> Report {
     "{row.as_csv()},,,"
   })
 
-  booked_report([lines.join("\n")])
+  report_of(booked_csv_of(lines))
 }
 
 type Edit =
@@ -152,6 +146,6 @@ test "however a ledger is edited, it gets its report just if every close's figur
   }
 
   guarded = report_with(rows, recorded)
-  plain = report_of(rows)
+  plain = report_of(drawn_csv(rows))
   for section in Section.all { expect printed(guarded, section) == printed(plain, section) }
 }

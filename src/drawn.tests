@@ -1,13 +1,7 @@
-// Builds ledgers from generated rows, and reads back what the program prints for them.
-import csv
-import time { YearMonth }
-import ./ledger { Ledger }
-import ./ledger_csv
-import ./model { Cents, Day, Few, Item, Measure, Month, Ref, Row, RowKind, is_valid, show_month }
+// Builds ledgers from generated rows.
+import ./model { Cents, Day, Few, Item, Measure, Month, Ref, Row, RowKind, is_valid }
 import ./model_entries { Entered, entries_of, is_possible, standing }
-import ./month_end { stock_at }
-import ./report { Report, Section }
-import ./samples { amended_csv_of, ledger_of }
+import ./samples { amended_csv_of, csv_of }
 
 // A row, and how far above the bottom of the ledger it goes. So a bill or a sale may be entered
 // ahead of its goods, and a close may come anywhere.
@@ -39,9 +33,7 @@ pub fn draw<E>(steps: Steps, refused: fn([Row]) fails E) -> List<Row> {
   rows
 }
 
-pub fn report_of(rows: [Row]) -> Report {
-  Report.of(ledger_of([rows.map(row => row.as_csv()).join("\n")]))
-}
+pub fn drawn_csv(rows: [Row]) -> Text { csv_of(rows.map(row => row.as_csv())) }
 
 // What's entered at the bottom of a ledger. `pick` chooses among the rows that still count.
 pub type Change =
@@ -100,20 +92,6 @@ fn retyped(row: Row, cell: Cell) -> Row {
   }
 }
 
-fn amended_ledger_of(entries: [Entered]) -> Ledger {
-  lines = List.filled_by(entries.size, at => entries[at].as_csv(at))
-  ledger_csv.parse(amended_csv_of([lines.join("\n")]))
-}
-
-pub fn amended_report_of(entries: [Entered]) -> Report { Report.of(amended_ledger_of(entries)) }
-
-// A table's cells as `--csv` prints them, without the headings.
-pub fn printed(valued: Report, section: Section) -> List<List<Text>> {
-  copy csv.rows(valued.table(section).as_csv(), ',')[1..]
-}
-
-// The same, of the stock at the end of one of the model's months.
-pub fn printed_at(month: Int, entries: [Entered]) -> List<List<Text>> {
-  named = YearMonth.parse(show_month(month)) else panic("it's a month")
-  copy csv.rows(stock_at(named, amended_ledger_of(entries)).as_csv(), ',')[1..]
+pub fn entered_csv(entries: [Entered]) -> Text {
+  amended_csv_of(List.filled_by(entries.size, at => entries[at].as_csv(at)))
 }

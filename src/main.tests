@@ -1,6 +1,7 @@
 // These tests run the real main, and the real Python, on a simulated machine.
 import server/scenarios { CommandResult, run_command, start_command, write_file }
 import ./decimals { Decimals }
+import ./printed { report_of }
 import ./samples { amended_csv_of, booked_csv_of, csv_of }
 
 const example: Str = embed "../example/ledger.csv"
@@ -390,13 +391,13 @@ test "a wrong answer from Python gives no report" with scenarios {
 }
 
 test "a closed month's rounding stays listed when a late bill replaces it" {
-  january = [
+  january: List<Text> = [
     "2026-01-05,purchase,S1,tea,3,10,,", "2026-01-20,sale,I1,tea,1,,,", "2026-01-31,close,,,,,,",
-  ].join("\n")
-  at_close = Report.of(ledger_csv.parse(csv_of([january])))
+  ]
+  at_close = report_of(csv_of(january))
   expect at_close.table(:roundings).rows.map(cells => cells[cells.size - 1]) == ["3.33", "3.33"]
 
-  later = Report.of(ledger_csv.parse(csv_of([january, "2026-01-28,charge,S1,,,2,,value"])))
+  later = report_of(csv_of(january + ["2026-01-28,charge,S1,,,2,,value"]))
   expect later.table(:months).rows[0][7] == "3.33"
   expect later.summary().contains("Rounded amounts: 2 (")
   expect later.table(:roundings).as_csv().lines() == [
@@ -407,13 +408,13 @@ test "a closed month's rounding stays listed when a late bill replaces it" {
 }
 
 test "the largest numbers that a ledger may hold are valued to the cent" {
-  valued = Report.of(ledger_csv.parse(csv_of([
+  valued = report_of(csv_of([
     "2026-01-01,purchase,S1,tea,300000000000000,9000000000000000,1000000000000000,",
     "2026-01-02,sale,I1,tea,300000000000000,,,",
     "2026-01-31,close,,,,,,",
     "2026-02-01,charge,S1,,,1000000000000000,,weight",
     "9999-12-31,customer_return,I1,tea,100000000000000,,,",
-  ])))
+  ]))
   expect valued.summary().contains("100000000000000  3333333333333333.33  3333333333333333.33")
 }
 
@@ -432,7 +433,7 @@ test "voiding twelve years of sales and returns at the size limit gives a report
   }
 
   with_tool(() => {
-    expect stock_of(amended_csv_of([rows.join("\n")])) == CommandResult {
+    expect stock_of(amended_csv_of(rows)) == CommandResult {
       stdout: "Item,Quantity,Oldest first,Moving average\ntea,1,0.00,2441406250000.00\n",
     }
 
@@ -440,15 +441,13 @@ test "voiding twelve years of sales and returns at the size limit gives a report
   })
 }
 
-expect Report.of(ledger_csv.parse(csv_of([]))).summary().starts_with("Closing stock: none\n")
+expect report_of(csv_of([])).summary().starts_with("Closing stock: none\n")
 
 test "a damaged ledger is valued or refused, without a panic" (position: u16, new_byte: u8?) {
   var input = copy example.bytes
   index = Int(position) % input.size
   if new_byte is some(byte) { input[index] = byte } else { input.truncate(index) }
-  _ = Report.of(ledger_csv.parse(input.utf8_lossy())).summary() catch Mistake(mistake) {
-    expect mistake.line >= 1
-  }
+  _ = report_of(input.utf8_lossy()).summary() catch Mistake(mistake) { expect mistake.line >= 1 }
 }
 
 test "a reader that goes away ends the tool with 141" with scenarios {

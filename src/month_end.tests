@@ -1,9 +1,8 @@
-import ./ledger_csv
+import ./printed { printed_at }
 import ./samples { amended_csv_of, csv_of }
 
 fn list_at(month: Str, ledger_text: Str) -> List<Text> {
-  named = YearMonth.parse(month) else panic("{month} isn't a month")
-  stock_at(named, ledger_csv.parse(ledger_text)).rows.map(cells => cells.join(" "))
+  printed_at(month, ledger_text).map(cells => cells.join(" "))
 }
 
 test "the later lines of a shipment bring their shares of a bill with them" {

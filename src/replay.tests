@@ -3,7 +3,7 @@ import ./lots { Lot }
 import ./ledger { Mistake }
 import ./samples { ledger_of }
 
-fn replay_of(rows: [Str]) -> Replay {
+fn replay_of(rows: [Text]) -> Replay {
   book = ledger_of(rows)
   Replay.of(book.movements, allocate(book.movements, book.charges).charges, each(Method.all))
 }

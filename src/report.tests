@@ -1,26 +1,29 @@
 // What has to be true of every report. Each test reads the printed tables of generated ledgers.
 import csv
 import ./decimals { Money }
-import ./drawn { Changes, Steps, amend, amended_report_of, draw, printed, printed_at, report_of }
+import ./drawn { Changes, Steps, amend, draw, drawn_csv, entered_csv }
 import ./ledger { Basis, Method, Mistake }
 import ./model { Cents, Measure, Month, Row, is_valid, show_month }
 import ./model_entries { Entered, entries_of, is_possible, typed_right }
 import ./model_report
-import ./samples { ledger_of }
+import ./printed {
+  cents_in, column_sum, expect_tables_to_add_up, printed, printed_at, printed_lines, report_of,
+}
+import ./samples { csv_of }
 
 test "the printed tables agree with a plain model" (steps: Steps) {
   set_time_limit(120s)
-  rows = draw(steps, invalid => { expect report_of(invalid) fails Mistake { .. } })
-  expect_as_modeled(report_of(rows), entries_of(rows))
+  rows = draw(steps, invalid => { expect report_of(drawn_csv(invalid)) fails Mistake { .. } })
+  expect_as_modeled(report_of(drawn_csv(rows)), entries_of(rows))
 }
 
 test "they agree with it when rows are replaced and voided too" (steps: Steps, changes: Changes) {
   set_time_limit(120s)
   entries = amend(draw(steps, _ => {}), changes, invalid => {
-    expect amended_report_of(invalid) fails Mistake { .. }
+    expect report_of(entered_csv(invalid)) fails Mistake { .. }
   })
 
-  expect_as_modeled(amended_report_of(entries), entries)
+  expect_as_modeled(report_of(entered_csv(entries)), entries)
 }
 
 fn expect_as_modeled(valued: Report, entries: [Entered]) {
@@ -49,12 +52,12 @@ fn booked_through(valued: Report, last: Str) -> List<List<Text>> {
 test "whatever rows are added at the bottom, a closed month stays as it was" (steps: Steps) {
   set_time_limit(120s)
   rows = draw(steps, _ => {})
-  final = report_of(rows)
+  final = report_of(drawn_csv(rows))
 
   // The ledger grows a row at a time, and gets a report whenever it's valid.
   for size in 0..=rows.size {
     if not is_valid(rows[..size], false) { continue }
-    valued = report_of(rows[..size])
+    valued = report_of(drawn_csv(rows[..size]))
 
     // This includes a close in the next row, since closing a month mustn't change it either.
     close = rows.first_items(size + 1).last_where(row => row.kind is :close) else continue
@@ -69,12 +72,13 @@ test "no replacement or void changes a month that was closed above it" (
 ) {
   set_time_limit(120s)
   entries = amend(draw(steps, _ => {}), changes, _ => {})
-  final = amended_report_of(entries)
+  final = report_of(entered_csv(entries))
   for size in 0..entries.size {
     close = entries[..size].last_where(entry => entry.is_close()) else continue
     if not is_possible(entries[..size]) { continue }
     last = show_month(close.row.month.number)
-    expect booked_through(amended_report_of(entries[..size]), last) == booked_through(final, last)
+    expect booked_through(report_of(entered_csv(entries[..size])), last)
+      == booked_through(final, last)
   }
 }
 
@@ -93,21 +97,17 @@ test "the roundings that were listed when a month was closed stay listed" (
   rows.push(Row { month: closed, ref: :a, item: :tea, units: Measure { count: 1 }, kind: :close })
   if not is_valid(rows, false) { return }
 
-  at_close = listed_roundings(report_of(rows))
+  at_close = listed_roundings(report_of(drawn_csv(rows)))
   for row in later.first_items(10) {
     if is_valid(rows + [row], false) { rows.push(row) }
   }
 
-  still_listed = listed_roundings(report_of(rows))
+  still_listed = listed_roundings(report_of(drawn_csv(rows)))
   for rounding in at_close { expect still_listed.has(rounding) }
 }
 
-fn rounding_lines(rows: [Str]) -> List<Text> {
-  printed(Report.of(ledger_of(rows)), :roundings).map(cells => cells.join(","))
-}
-
 test "a close's rounding is left out if it's a final one, or an earlier close's" {
-  expect rounding_lines([
+  valued = report_of(csv_of([
     "2026-01-05,purchase,S1,tea,3,10.00,,",
     "2026-01-06,purchase,S2,rice,3,20.00,,",
     "2026-01-20,sale,I1,tea,1,,,",
@@ -116,39 +116,35 @@ test "a close's rounding is left out if it's a final one, or an earlier close's"
     "2026-02-10,sale,I2,tea,1,,,",
     "2026-02-28,close,,,,,,",
     "2026-03-02,charge,S1,,,2.00,,value",
-  ])
-    == [
-      "oldest first,rice,final,5,6.666666...,6.67",
-      "moving average,rice,final,5,6.666666...,6.67",
-      "oldest first,tea,2026-01,4,3.333333...,3.33",
-      "moving average,tea,2026-01,4,3.333333...,3.33",
-      "oldest first,tea,2026-02,7,3.335,3.34",
-      "moving average,tea,2026-02,7,3.335,3.34",
-    ]
+  ]))
+  expect printed_lines(valued, :roundings) == [
+    "oldest first,rice,final,5,6.666666...,6.67",
+    "moving average,rice,final,5,6.666666...,6.67",
+    "oldest first,tea,2026-01,4,3.333333...,3.33",
+    "moving average,tea,2026-01,4,3.333333...,3.33",
+    "oldest first,tea,2026-02,7,3.335,3.34",
+    "moving average,tea,2026-02,7,3.335,3.34",
+  ]
 }
 
 test "a close lists all of a charge's rounded shares, even two alike or one for an open month" {
-  expect rounding_lines([
+  valued = report_of(csv_of([
     "2026-12-05,purchase,S1,tea,1,1,,",
     "2026-12-05,purchase,S1,tea,1,1,,",
     "2027-01-05,purchase,S1,rice,1,1,,",
     "2026-12-06,charge,S1,,,2,,value",
     "2026-12-31,close,,,,,,",
     "2027-01-06,purchase,S1,salt,1,1,,",
-  ])
-    == [
-      "both,tea,2026-12,5,0.666666...,0.67",
-      "both,tea,2026-12,5,0.666666...,0.67",
-      "both,rice,2026-12,5,0.666666...,0.66",
-    ]
+  ]))
+  expect printed_lines(valued, :roundings) == [
+    "both,tea,2026-12,5,0.666666...,0.67",
+    "both,tea,2026-12,5,0.666666...,0.67",
+    "both,rice,2026-12,5,0.666666...,0.66",
+  ]
 }
 
-fn money(cell: Str) -> Money { Money.read(cell) else panic("{cell} isn't an amount") }
-
-fn column_sum(rows: [List<Text>], column: Int) -> Money { rows.sum(cells => money(cells[column])) }
-
 // A month's purchases, charges and cost of goods sold, with every correction to it.
-fn corrected(valued: Report, method: Str, month: Str) -> List<Money> {
+fn corrected(valued: Report, method: Str, month: Str) -> List<i128> {
   own = printed(valued, :months).filter(cells => cells[0] == method and cells[1] == month)
   later = printed(valued, :corrections).filter(cells => cells[0] == method and cells[2] == month)
   [
@@ -178,9 +174,9 @@ test "a bill that misses a close costs the goods as if it had come on time" (
   bill = Row { ..extra, kind: :charge(by_weight, is_credit) }
   if not (is_valid([bill] + rows, false) and is_valid(rows + [bill], false)) { return }
 
-  late = report_of(rows + [bill])
-  on_time = report_of([bill] + rows)
-  never_closed = report_of(([bill] + rows).filter(row => row.kind is not :close))
+  late = report_of(drawn_csv(rows + [bill]))
+  on_time = report_of(drawn_csv([bill] + rows))
+  never_closed = report_of(drawn_csv(([bill] + rows).filter(row => row.kind is not :close)))
   for other in [on_time, never_closed] {
     expect printed(late, :stock) == printed(other, :stock)
     expect printed(late, :totals) == printed(other, :totals)
@@ -196,8 +192,8 @@ test "a bill that misses a close costs the goods as if it had come on time" (
 test "an amended ledger ends up as one that was typed right" (steps: Steps, changes: Changes) {
   set_time_limit(120s)
   entries = amend(draw(steps, _ => {}), changes, _ => {})
-  amended = amended_report_of(entries)
-  right = report_of(typed_right(entries).filter(row => row.kind is not :close))
+  amended = report_of(entered_csv(entries))
+  right = report_of(drawn_csv(typed_right(entries).filter(row => row.kind is not :close)))
   expect printed(amended, :stock) == printed(right, :stock)
   expect printed(amended, :totals) == printed(right, :totals)
   expect final_roundings_without_lines(amended) == final_roundings_without_lines(right)
@@ -226,18 +222,18 @@ test "credits that cancel all that a shipment cost leave it at nothing, however 
   rows = purchases
     + in_parts(0, freight, "weight")
     + in_parts(-Money(lines.sum(line => line.price)), adjustments, "value")
-  stock = printed(Report.of(ledger_of([rows.join("\n")])), :stock)
+  stock = printed(report_of(csv_of(rows)), :stock)
   expect stock.size == lines.size and stock.all(cells => cells[2..] == ["0.00", "0.00"])
 }
 
 test "a bill waits at a close if only a free sample has come, and the rest bears it" {
-  valued = Report.of(ledger_of([
+  valued = report_of(csv_of([
     "2026-01-05,purchase,S1,sample,1,0.00,,",
     "2026-01-06,charge,S1,,,30.00,,value",
     "2026-01-31,close,,,,,,",
     "2026-02-03,purchase,S1,tea,10,100.00,,",
   ]))
-  expect printed(valued, :months).map(cells => cells.join(",")) == [
+  expect printed_lines(valued, :months) == [
     "oldest first,2026-01,closed,0.00,0.00,0.00,0.00,0.00,0.00,0.00",
     "oldest first,2026-02,open,0.00,100.00,30.00,0.00,0.00,0.00,130.00",
     "moving average,2026-01,closed,0.00,0.00,0.00,0.00,0.00,0.00,0.00",
@@ -269,14 +265,14 @@ test "a close books the bills that it can spread, and leaves the others for late
     + bills.map(((basis, cents)) => "2026-01-06,charge,S1,,,{Money.units(cents)},,{basis.name}")
     + ["2026-01-31,close,,,,,,"]
     + lines.filter(line => not line.is_above_close).map(delivery_row)
-  book = ledger_of([rows.join("\n")])
+  text = csv_of(rows)
   if not bills.all(((basis, _)) => lines.any(line => line.can_bear(basis))) {
-    expect Report.of(book) fails Mistake { message, .. } and not message.contains("close")
+    expect report_of(text) fails Mistake { message, .. } and not message.contains("close")
     return
   }
 
   // January bears the part of each bill that falls on the goods that it knew of, to a cent a line.
-  valued = Report.of(book)
+  valued = report_of(text)
   january = printed(valued, :months).filter(cells => cells[..2] == ["oldest first", "2026-01"])
   var least = 0, most = 0
   for (basis, cents) in bills {
@@ -289,47 +285,13 @@ test "a close books the bills that it can spread, and leaves the others for late
     }
   }
 
-  expect least <= column_sum(january, 5).units <= most
-  expect money(printed(valued, :totals)[0][2]).units == bills.sum(((_, cents)) => Int(cents))
+  expect least <= column_sum(january, 5) <= most
+  expect cents_in(printed(valued, :totals)[0][2]) == bills.sum(((_, cents)) => Int(cents))
 }
 
 test "the printed tables add up, and agree with each other" (steps: Steps) {
   set_time_limit(120s)
-  valued = report_of(draw(steps, _ => {}))
-  stock = printed(valued, :stock)
-  for cells in stock {
-    expect money(cells[2]) >= 0 and money(cells[3]) >= 0
-    if cells[1] == "0" { expect cells[2] == "0.00" and cells[3] == "0.00" }
-  }
-
-  for at, totals in printed(valued, :totals) {
-    months = printed(valued, :months).filter(cells => cells[0] == totals[0])
-    corrections = printed(valued, :corrections).filter(cells => cells[0] == totals[0])
-    expect corrections.all(correction => months.any(cells => cells[1] == correction[1]))
-    for cells in corrections {
-      expect money(cells[4]) + money(cells[5]) == money(cells[6]) + money(cells[7])
-    }
-
-    var balance = Money(0)
-    for cells in months {
-      [opening, purchases, charges, late_costs, sold, late_sold, closing] =
-        cells[3..].map(money) else panic("a month has seven figures")
-      expect opening == balance
-      expect opening + purchases + charges + late_costs - sold - late_sold == closing
-      booked_here = corrections.filter(correction => correction[1] == cells[1])
-      expect late_costs == column_sum(booked_here, 4) + column_sum(booked_here, 5)
-      expect late_sold == column_sum(booked_here, 6)
-      balance = closing
-    }
-
-    expect totals[1..].map(money) == [
-      column_sum(months, 4) + column_sum(corrections, 4),
-      column_sum(months, 5) + column_sum(corrections, 5),
-      column_sum(months, 7) + column_sum(months, 8),
-      balance,
-    ]
-    expect column_sum(stock, 2 + at) == balance
-  }
+  expect_tables_to_add_up(report_of(drawn_csv(draw(steps, _ => {}))))
 }
 
 // These come before, among, between and after the months that can have rows.
@@ -341,9 +303,9 @@ test "each month's list agrees with the model, and with the months table" (
 ) {
   set_time_limit(120s)
   entries = amend(draw(steps, _ => {}), changes, _ => {})
-  months = printed(amended_report_of(entries), :months)
+  months = printed(report_of(entered_csv(entries)), :months)
   for month in listed_months {
-    stock = printed_at(month, entries)
+    stock = printed_at(show_month(month), entered_csv(entries))
     expect stock == model_report.stock_rows_at(month, entries)
     for cells in stock {
       if cells[1] == "0" { expect cells[2..] == ["0.00", "0.00"] }
@@ -352,7 +314,7 @@ test "each month's list agrees with the model, and with the months table" (
     for at, method in Method.all {
       latest =
         months.last_where(cells => cells[0] == method.title and cells[1] <= show_month(month))
-      expect column_sum(stock, 2 + at) == (latest.map(cells => money(cells[9])) else 0)
+      expect column_sum(stock, 2 + at) == (latest.map(cells => cents_in(cells[9])) else 0)
     }
   }
 }
@@ -366,7 +328,8 @@ test "nothing that's entered below a close changes a closed month's list" (
   for at, entry in entries {
     if not (entry.is_close() and is_possible(entries[..at + 1])) { continue }
     for month in listed_months.filter(month => month <= entry.row.month.number) {
-      expect printed_at(month, entries) == printed_at(month, entries[..at + 1])
+      expect printed_at(show_month(month), entered_csv(entries))
+        == printed_at(show_month(month), entered_csv(entries[..at + 1]))
     }
   }
 }
@@ -381,14 +344,14 @@ test "a month's list needs no share that the report doesn't work out" (
 ) {
   set_time_limit(120s)
   entries = amend(draw(steps, _ => {}), changes, _ => {})
-  _ = amended_report_of(entries)
+  _ = report_of(entered_csv(entries))
   for_report = shares_asked_of_python()
-  _ = printed_at(month.number, entries)
+  _ = printed_at(show_month(month.number), entered_csv(entries))
   expect shares_asked_of_python() - for_report == for_report
 }
 
 test "the text has the same headings and cells as the CSV" (steps: Steps) {
-  valued = report_of(draw(steps, _ => {}))
+  valued = report_of(drawn_csv(draw(steps, _ => {})))
   for section in Section.all {
     text = valued.table(section).as_text()
     expect valued.summary().contains(text) == (section is not :roundings | :amendments)
@@ -402,7 +365,7 @@ test "the text has the same headings and cells as the CSV" (steps: Steps) {
 }
 
 test "a return to a supplier can make the moving average's cost of goods sold negative" {
-  valued = Report.of(ledger_of([
+  valued = report_of(csv_of([
     "2026-01-05,purchase,S1,tea,1,1,,",
     "2026-01-06,purchase,S2,tea,1,99,,",
     "2026-01-07,supplier_return,S2,tea,1,99,,",

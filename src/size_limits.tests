@@ -1,8 +1,8 @@
 // No ledger within the size limits overflows. These tests draw ledgers that are right at them.
 import ./decimals { Money }
-import ./drawn { Changes, Steps, amend, draw, printed }
-import ./ledger { Method, Mistake, Quantity, Weight }
-import ./ledger_csv
+import ./drawn { Changes, Steps, amend, draw }
+import ./ledger { Mistake, Quantity, Weight }
+import ./printed { expect_tables_to_add_up, printed, report_of }
 import ./report { Report }
 import ./samples { amended_csv_of }
 
@@ -12,7 +12,7 @@ fn at_the_limits(rows: [Text]) -> Report {
   scale_up<Quantity>(edit grid, 4)
   scale_up<Money>(edit grid, 5)
   scale_up<Weight>(edit grid, 6)
-  Report.of(ledger_csv.parse(amended_csv_of([grid.map(cells => cells.join(",")).join("\n")])))
+  report_of(amended_csv_of(grid.map(cells => cells.join(","))))
 }
 
 fn scale_up<D: Decimal>(edit grid: List<List<Text>>, column: Int) {
@@ -21,29 +21,6 @@ fn scale_up<D: Decimal>(edit grid: List<List<Text>>, column: Int) {
     number = D.read(cells[column]) else continue
     if total > 0 {
       cells[column] = D.units(number.units * (10.pow(18) / total)).text()
-    }
-  }
-}
-
-fn cents(cell: Str) -> i128 {
-  (Money.read(cell) else panic("{cell} isn't an amount")).units
-}
-
-fn column_sum(rows: [List<Text>], column: Int) -> i128 { rows.sum(cells => cents(cells[column])) }
-
-fn expect_tables_to_agree(valued: Report) {
-  for at, method in Method.all {
-    totals = printed(valued, :totals)[at][1..].map(cents)
-    months = printed(valued, :months).filter(cells => cells[0] == method.title)
-    corrections = printed(valued, :corrections).filter(cells => cells[0] == method.title)
-    expect totals == [
-      column_sum(months, 4) + column_sum(corrections, 4),
-      column_sum(months, 5) + column_sum(corrections, 5),
-      column_sum(months, 7) + column_sum(months, 8),
-      column_sum(printed(valued, :stock), 2 + at),
-    ]
-    for month in months {
-      expect cents(month[8]) == column_sum(corrections.filter(cells => cells[1] == month[1]), 6)
     }
   }
 }
@@ -59,7 +36,7 @@ test "a ledger of any kinds of row is valued at the size limits" (steps: Steps, 
     return
   }
 
-  expect_tables_to_agree(valued)
+  expect_tables_to_add_up(valued)
 }
 
 // A year in which all the stock is sold in January and comes back in February. Either month may
@@ -105,7 +82,7 @@ test "the same value may go out and come back any number of times, and all be co
 
   if is_closed_again { below.push("2026-01-31,close,,,,,,,,") }
   valued = at_the_limits(rows + ["2025-12-31,close,,,,,,,,"] + below)
-  expect_tables_to_agree(valued)
+  expect_tables_to_add_up(valued)
 
   never_closed = at_the_limits(rows + below.filter(row => not row.contains("close")))
   expect printed(valued, :stock) == printed(never_closed, :stock)
