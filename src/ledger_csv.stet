@@ -7,6 +7,7 @@ import ./ledger {
   Amendment, Basis, Booked, Charge, Close, Kind, Ledger, Method, Mistake, Movement, Quantity, Row,
   Weight, are_in_order, month_of,
 }
+import ./slips
 
 type Column =
   | date
@@ -57,11 +58,11 @@ pub fn parse(text: Str) -> Ledger {
 fn parse_rows(text: Str) -> Ledger {
   var reader = csv.reader(text, ',')
   headings = if reader.next() { copy reader.row } else { [] }
-  check_quotes(reader, headings.size)
+  slips.check_quotes(headings, headings.size, reader.line)
   positions = find_columns(headings, reader.line)
   var parser = Parser { reader, positions }, book = Rows {}
   while parser.reader.next() {
-    check_quotes(parser.reader, headings.size)
+    slips.check_quotes(parser.reader.row, headings.size, parser.reader.line)
     if parser.reader.row.size != headings.size {
       fail parser.mistake("a row has a different number of cells than the header")
     }
@@ -70,17 +71,6 @@ fn parse_rows(text: Str) -> Ledger {
   }
 
   Ledger(take book.movements, take book.charges, take book.closes, take book.amendments)
-}
-
-// Two stray quotes in one column make a single cell of all that's between them, and that's valid
-// CSV.
-fn check_quotes(reader: csv.Reader, columns: Int) {
-  if reader.row.any(cell => (cell.has('\n') or cell.has('\r')) and cell.count(",") + 1 >= columns) {
-    fail Mistake {
-      line: reader.line,
-      message: "a stray quote may have swallowed a row: a cell has a line break and many commas",
-    }
-  }
 }
 
 // Other columns are ignored, so unlike csv.named_reader, this lets them share a heading.
@@ -96,12 +86,7 @@ fn find_columns(headings: [Text], line: Int) -> Map<Column, Int> {
   }
 
   for column in Column.all {
-    if positions.has(column) { continue }
-    near = headings.first_where(heading => stem(heading) == stem(column.name)) else continue
-    fail Mistake {
-      line,
-      message: "the heading \"{unicode.trim(near)}\" nearly names the missing column {column.name}",
-    }
+    if not positions.has(column) { slips.check_not_nearly_named(column.name, headings, line) }
   }
 
   if not (positions.has(:date) and positions.has(:kind)) {
@@ -109,16 +94,6 @@ fn find_columns(headings: [Text], line: Int) -> Map<Column, Int> {
   }
 
   positions
-}
-
-// Two headings with the same stem are nearly the same.
-fn stem(heading: Str) -> Text {
-  var letters = ""
-  for byte in unicode.lower(heading).bytes {
-    if byte is 'a'..='z' { letters.push(byte) }
-  }
-
-  letters.trim_suffix("s")
 }
 
 fn Parser.add_row(edit self, edit book: Rows) {
@@ -194,8 +169,7 @@ fn Parser.row(edit self, kind: Str, date: Date, place: Int) -> Row {
     "purchase" => :movement(@movement(date, place, @purchase()))
     "sale" => :movement(@movement(date, place, :sale))
     "customer_return" => :movement(@movement(date, place, :customer_return))
-    "supplier_return" =>
-      :movement(@movement(date, place, :supplier_return(@unsigned<Money>(:amount))))
+    "supplier_return" => :movement(@movement(date, place, @supplier_return()))
     "charge" => :charge(@charge(date, place))
     "void" => :void(@reader.line, date)
     else => fail @mistake(
@@ -205,22 +179,31 @@ fn Parser.row(edit self, kind: Str, date: Date, place: Int) -> Row {
 }
 
 fn Parser.purchase(edit self) -> Kind {
-  price = @unsigned<Money>(:amount)
+  price = @amount_within_limit()
+  @check_not_negative(:amount, price)
   if @cell(:weight).is_empty() { return :purchase(price, none) }
-  :purchase(price, @unsigned<Weight>(:weight))
+  weight = @weight_within_limit()
+  @check_not_negative(:weight, weight)
+  :purchase(price, weight)
+}
+
+fn Parser.supplier_return(edit self) -> Kind {
+  refund = @amount_within_limit()
+  @check_not_negative(:amount, refund)
+  :supplier_return(refund)
 }
 
 fn Parser.movement(edit self, date: Date, place: Int, kind: Kind) -> Movement {
   ref = @code(:ref)
   item = @code(:item)
-  quantity = @number<Quantity>(:quantity)
+  quantity = @quantity_within_limit()
   if quantity <= 0 { fail @mistake("quantity must be more than 0") }
   Movement { line: @reader.line, place, date, ref, item, quantity, kind }
 }
 
 fn Parser.charge(edit self, date: Date, place: Int) -> Charge {
   shipment = @code(:ref)
-  amount = @number<Money>(:amount)
+  amount = @amount_within_limit()
   basis = Basis.from_name(@required(:basis)) else fail @mistake("basis must be weight or value")
   Charge { line: @reader.line, place, date, shipment, amount, basis }
 }
@@ -249,7 +232,11 @@ fn Parser.booked(edit self) -> Booked? {
     else fail @mistake("booked_method must be oldest first or moving average")
 
   // These are only compared, so they have no total to keep in range.
-  Booked { method, cogs: @decimal<Money>(:booked_cogs), stock: @decimal<Money>(:booked_stock) }
+  Booked {
+    method,
+    cogs: @money_without_limit(:booked_cogs),
+    stock: @money_without_limit(:booked_stock),
+  }
 }
 
 fn Parser.cell(self, column: Column) -> Str {
@@ -267,46 +254,24 @@ fn Parser.required(edit self, column: Column) -> Text {
 // Reads a cell by which rows are matched.
 fn Parser.code(edit self, column: Column) -> Text {
   code = @required(column)
-  if is_shortened_number(code) {
-    fail @mistake("{column.name} {code} may have lost digits, so write it in full")
-  }
-
+  slips.check_code(column.name, code, @reader.line)
   code
 }
 
-// A spreadsheet saves many different long numbers as the same 4.00638E+12.
-fn is_shortened_number(code: Str) -> Bool {
-  (before, some(power)) = code.cut('+') else return false
-  number = before.strip_suffix("E") else before.strip_suffix("e") else return false
-  (whole, fraction) = number.cut('.')
-  is_digits(whole) and (fraction.map(is_digits) else true) and is_digits(power)
+// The ledger's size limits are on what's read by these three.
+fn Parser.amount_within_limit(edit self) -> Money {
+  @add_to_total(:amount, @money_without_limit(:amount))
 }
 
-fn is_digits(text: Str) -> Bool {
-  not text.is_empty() and text.bytes.all(byte => byte.is_digit())
+fn Parser.quantity_within_limit(edit self) -> Quantity {
+  @add_to_total(:quantity, @decimal<Quantity>(:quantity))
 }
 
-fn Parser.decimal<D: Decimal>(edit self, column: Column) -> D {
-  cell = @required(column)
-  number = D.read(cell)
-    else fail @mistake("{column.name} must be a number with at most {D.places} decimal places")
-
-  // A spreadsheet that writes an exponent may have dropped digits.
-  if cell.has('e') or cell.has('E') {
-    fail @mistake("{column.name} must be written in full, with no exponent")
-  }
-
-  // Some people write 1500 as 1.500. Quantities and weights do have a third place.
-  if D.places < 3 and cell.cut('.').1?.size == 3 {
-    fail @mistake("{column.name} {cell} has three digits after the point, so it may mean thousands")
-  }
-
-  number
+fn Parser.weight_within_limit(edit self) -> Weight {
+  @add_to_total(:weight, @decimal<Weight>(:weight))
 }
 
-// Reads a number that the books will add up.
-fn Parser.number<D: Decimal>(edit self, column: Column) -> D {
-  number = @decimal<D>(column)
+fn Parser.add_to_total<D: Decimal>(edit self, column: Column, number: D) -> D {
   total = i128(number.units).abs() + (@totals.get(column) else 0)
   if total > max_column_total {
     fail @mistake("the {column.name} column is too large to add up")
@@ -316,10 +281,23 @@ fn Parser.number<D: Decimal>(edit self, column: Column) -> D {
   number
 }
 
-fn Parser.unsigned<D: Decimal>(edit self, column: Column) -> D {
-  number = @number<D>(column)
-  if number.units < 0 { fail @mistake("{column.name} can't be negative") }
+// This doesn't count toward the size limits, so it's not for money that the books add up.
+fn Parser.money_without_limit(edit self, column: Column) -> Money {
+  amount = @decimal<Money>(column)
+  slips.check_not_thousands(column.name, @cell(column), @reader.line)
+  amount
+}
+
+fn Parser.decimal<D: Decimal>(edit self, column: Column) -> D {
+  cell = @required(column)
+  number = D.read(cell)
+    else fail @mistake("{column.name} must be a number with at most {D.places} decimal places")
+  slips.check_no_exponent(column.name, cell, @reader.line)
   number
+}
+
+fn Parser.check_not_negative<D: Decimal>(self, column: Column, number: D) {
+  if number.units < 0 { fail @mistake("{column.name} can't be negative") }
 }
 
 fn Parser.mistake(self, message: Str) -> Mistake { Mistake { line: @reader.line, message } }
