@@ -29,9 +29,12 @@ table Extra | heading: Str {
 
 test "other columns change nothing, unless one of their cells may have swallowed a row" (
   extras: List<(Extra, u8, Text)>,
+  row_like: u8,
 ) {
   var rows = every_column.map(line => line.split(',').map(cell => Text(cell)))
-  for (extra, place, cell) in extras {
+  for number, (extra, place, drawn) in extras {
+    // A drawn text seldom has a carriage return and this many commas.
+    cell = if number == row_like { "{drawn}\r{",".repeat(7 + extras.size)}" } else { drawn }
     at = Int(place) % (rows[0].size + 1)
     for index, edit row in rows {
       // A line feed would change the rows' line numbers.
