@@ -62,10 +62,10 @@ pub type Books {
   claim @journal.sum(entry => entry.flow.charges) == @latest.flows.values().sum(f => f.charges)
   claim @journal.sum(entry => entry.flow.stock) == @latest.flows.values().sum(f => f.stock)
 
-pub fn Books.of(book: Ledger, method: Method) -> Books {
+pub fn Books.of(ledger: Ledger, method: Method) -> Books {
   // Only the rows that no amendment names count in the end.
-  spec goods = book.movements.filter(movement => book.counts(movement.line))
-  spec costs = book.charges.filter(charge => book.counts(charge.line))
+  spec goods = ledger.movements.filter(movement => ledger.counts(movement.line))
+  spec costs = ledger.charges.filter(charge => ledger.counts(charge.line))
 
   // Purchases and charges equal the cost of goods sold plus remaining stock.
   claim if succeeds {
@@ -95,9 +95,12 @@ pub fn Books.of(book: Ledger, method: Method) -> Books {
   }
 
   // Each close is replayed from the rows above it, and from nothing else.
-  claim before replay_at(close, known, used) { known == book.above(close.line) and used == method }
+  claim before replay_at(close, known, used) {
+    known == ledger.above(close.line) and used == method
+  }
+
   claim if succeeds {
-    every close in book.closes { replay_at(close: close) returned _ }
+    every close in ledger.closes { replay_at(close: close) returned _ }
   }
 
   // What's booked in the months that it closed is that replay, whatever came after it.
@@ -109,53 +112,53 @@ pub fn Books.of(book: Ledger, method: Method) -> Books {
 
   // Every rounding behind those months is kept too.
   claim if succeeds {
-    result.close_roundings.size == book.closes.size
+    result.close_roundings.size == ledger.closes.size
       and result.keeps_close_roundings(result.latest.roundings)
   }
 
   // A correction is booked in a month that a close left as the first open one.
   claim if succeeds {
-    every entry in result.journal { is_booked_properly(entry, book.closes) }
+    every entry in result.journal { is_booked_properly(entry, ledger.closes) }
   }
 
-  claim if succeeds { result.first_open == book.closes.last()?.first_open }
+  claim if succeeds { result.first_open == ledger.closes.last()?.first_open }
 
   // This comes first so that a mistake is described as it stands in the whole ledger.
-  counted = book.final()
+  counted = ledger.final()
   allocation = allocate(counted.movements, counted.charges)
   current = Replay.of(counted.movements, allocation.charges, method)
   var books = Books { method, latest: Replay.empty(), charge_roundings: allocation.roundings }
-  books.post_closes(book, current.roundings)
+  books.post_closes(ledger, current.roundings)
   books.post(current)
   proof journal_balances(books.journal)
   books
 }
 
-fn Books.post_closes(edit self, book: Ledger, final_costs: [Rounding]) {
+fn Books.post_closes(edit self, ledger: Ledger, final_costs: [Rounding]) {
   proved require @close_roundings.is_empty()
   proved require @journal.is_empty() and @latest.flows.is_empty() and @first_open is none
   claim @method == old @method and @charge_roundings == old @charge_roundings
   claim if succeeds {
-    every close in book.closes { replay_at(close: close) returned _ }
+    every close in ledger.closes { replay_at(close: close) returned _ }
   }
 
   claim if succeeds { @keeps_each_close() }
   claim if succeeds {
-    @close_roundings.size == book.closes.size and @keeps_close_roundings(final_costs)
+    @close_roundings.size == ledger.closes.size and @keeps_close_roundings(final_costs)
   }
 
   claim if succeeds {
-    every entry in @journal { is_booked_properly(entry, book.closes) }
+    every entry in @journal { is_booked_properly(entry, ledger.closes) }
   }
 
-  claim if succeeds { @first_open == book.closes.last()?.first_open }
+  claim if succeeds { @first_open == ledger.closes.last()?.first_open }
 
-  if book.closes.is_empty() { return }  // The sets can be large.
+  if ledger.closes.is_empty() { return }  // The sets can be large.
   var listed_charges = Set.of(@charge_roundings), listed_costs = Set.of(final_costs)
-  for at, close in book.closes {
-    invariant @first_open == book.closes[..at].last()?.first_open
-    invariant every done in book.closes[..at] { replay_at(close: done) returned _ }
-    invariant every entry in @journal { is_booked_properly(entry, book.closes) }
+  for at, close in ledger.closes {
+    invariant @first_open == ledger.closes[..at].last()?.first_open
+    invariant every done in ledger.closes[..at] { replay_at(close: done) returned _ }
+    invariant every entry in @journal { is_booked_properly(entry, ledger.closes) }
     invariant @has_only_closed_months()
     invariant @keeps_each_close()
     invariant @close_roundings.size == at and @keeps_close_roundings(final_costs)
@@ -164,7 +167,7 @@ fn Books.post_closes(edit self, book: Ledger, final_costs: [Rounding]) {
         and listed_costs.has(rounding) == @lists_cost(rounding, final_costs)
     }
 
-    Reckoning { replay, charge_roundings } = replay_at(close, book.above(close.line), @method)
+    Reckoning { replay, charge_roundings } = replay_at(close, ledger.above(close.line), @method)
     @close_roundings.push(CloseRoundings {
       month: close.month(),
       charges: not_yet_listed(charge_roundings, edit listed_charges),

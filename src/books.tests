@@ -9,8 +9,8 @@ fn after_january(rows: [Text]) -> List<Text> {
     "2026-01-06,sale,I1,tea,5,,,",
     "2026-01-31,close,,,,,,",
   ]
-  book = ledger_of(january + rows)
-  var entries = Books.of(book, each(Method.all)).journal.map(describe)
+  ledger = ledger_of(january + rows)
+  var entries = Books.of(ledger, each(Method.all)).journal.map(describe)
   expect entries.remove(0) == "1 for 1: 100.00 0.00 50.00 50.00"
   entries
 }

@@ -1,14 +1,14 @@
 import ./samples { ledger_of }
 
 fn with_shipments(rows: Str) -> Allocation {
-  book = ledger_of([
+  ledger = ledger_of([
     "2026-01-05,purchase,S1,tea,10,300,10,",
     "2026-01-05,purchase,S1,rice,10,100,20,",
     "2026-01-06,sale,S1,tea,1,,,",
     "2026-01-07,purchase,S2,tea,10,0,,",
     rows,
   ])
-  allocate(book.movements, book.charges)
+  allocate(ledger.movements, ledger.charges)
 }
 
 test "a charge falls only on its shipment's purchases, by weight or by value" {
@@ -43,18 +43,18 @@ test "a charge with nothing to spread it by is refused" {
 }
 
 test "a shipment that's credited in full by two notes costs nothing" {
-  book = ledger_of([
+  ledger = ledger_of([
     "2026-01-05,purchase,S1,tea,1,100,,",
     "2026-01-05,purchase,S1,rice,1,100,,",
     "2026-01-05,purchase,S1,salt,1,100,,",
     "2026-01-06,charge,S1,,,-100,,value",
     "2026-01-07,charge,S1,,,-200,,value",
   ])
-  expect allocate(book.movements, book.charges).charges == [-100, -100, -100]
+  expect allocate(ledger.movements, ledger.charges).charges == [-100, -100, -100]
 }
 
 test "only a shipment with a line below zero has its charges added up, on the first one's line" {
-  book = ledger_of([
+  ledger = ledger_of([
     "2026-01-05,purchase,S1,sample,1,0,1,",
     "2026-01-05,purchase,S1,tea,1,9,1,",
     "2026-01-05,purchase,S2,rice,1,9,1,",
@@ -65,7 +65,7 @@ test "only a shipment with a line below zero has its charges added up, on the fi
     "2026-01-06,charge,S1,,,-0.01,,weight\n2026-01-06,charge,S1,,,-0.01,,weight",
     "2026-01-06,charge,S2,,,0.01,,weight\n2026-01-06,charge,S2,,,0.01,,weight",
   ])
-  allocation = allocate(book.movements, book.charges)
+  allocation = allocate(ledger.movements, ledger.charges)
   expect allocation.charges == [0.01, 0, 0.02, 0]
   expect allocation.roundings.map(rounding => rounding.line) == [6, 6, 12, 12, 13, 13]
 }

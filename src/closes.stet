@@ -1,7 +1,7 @@
 // Holds the figures that each close recorded against the months table. They differ if the rows
 // above a close are no longer those that it was booked from.
 import time { YearMonth }
-import ./ledger { Close, Mistake }
+import ./ledger { Close, Mistake, are_in_order }
 import ./months { Statement }
 
 // A month is newly closed by the first close that doesn't leave it open.
@@ -23,7 +23,7 @@ pub spec fn still_holds(closes: [Close], at: Int, fifo: [Statement], average: [S
 }
 
 pub fn check_booked(closes: [Close], fifo: [Statement], average: [Statement]) {
-  proved require ledger.are_in_order(closes)
+  proved require are_in_order(closes)
   claim if succeeds {
     every at in 0..closes.size { still_holds(closes, at, fifo, average) }
   }

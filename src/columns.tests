@@ -3,15 +3,15 @@ import ./ledger_csv { parse }
 import ./samples { header_with, headed, swallowed }
 
 test "a spreadsheet's export is read, whatever the order of its columns" {
-  book = parse(
+  ledger = parse(
     "\u{feff}Kind, Date,Note,Item,Ref,Quantity\r\n,,,,,\r\nsale,2026-01-02,hi,\"a, b \",I,1\r\n"
   )
-  expect book.movements.map(movement => "{movement.line} {movement.item}") == ["3 a, b"]
+  expect ledger.movements.map(movement => "{movement.line} {movement.item}") == ["3 a, b"]
 }
 
 test "two columns that are ignored may have the same heading" {
-  book = parse("date,kind,ref,note,item,quantity,note\n2026-01-02,sale,I1,ours,tea,1,theirs\n")
-  expect book.movements.map(movement => movement.item) == ["tea"]
+  ledger = parse("date,kind,ref,note,item,quantity,note\n2026-01-02,sale,I1,ours,tea,1,theirs\n")
+  expect ledger.movements.map(movement => movement.item) == ["tea"]
 }
 
 const every_column: [Str] = [

@@ -41,10 +41,10 @@ pub fn corrections_table(fifo: Books, average: Books) -> Table {
   }
 }
 
-fn correction_rows(kept: Books) -> List<List<Text>> {
-  claim shows_corrections(result, kept.method, corrections(kept))
+fn correction_rows(books: Books) -> List<List<Text>> {
+  claim shows_corrections(result, books.method, corrections(books))
 
-  corrections(kept).map(entry => correction_row(kept.method.title, entry))
+  corrections(books).map(entry => correction_row(books.method.title, entry))
 }
 
 fn correction_row(method: Str, entry: Entry) -> List<Text> {

@@ -34,8 +34,8 @@ test "an amendment has to name just one row above, which still counts" {
 }
 
 test "an id is matched without the spaces around it, and may be used again afterward" {
-  book = among_ids("2026-03-01,void,,,,,,,Open,\u{a0}Open")
-  expect book.amendments.map(each => (each.was.line(), each.now.line())) == [(4, 5), (2, 8)]
+  ledger = among_ids("2026-03-01,void,,,,,,,Open,\u{a0}Open")
+  expect ledger.amendments.map(each => (each.was.line(), each.now.line())) == [(4, 5), (2, 8)]
 }
 
 const bad_amendments: [(Str, Str)] = [

@@ -1,7 +1,7 @@
 // What each kind of movement does to the cost of one item.
 import ./decimals { Money, Share }
 import ./flows { Flow }
-import ./ledger { Method, Mistake, Movement, Quantity }
+import ./ledger { Method, Mistake, Movement, Quantity, show_quantity }
 import ./lots { Lot }
 import ./shares
 import ./stock { Shortage, Stock }
@@ -84,7 +84,7 @@ fn Item.send_back(
 
 fn Item.issue(edit self, movement: Movement, shipment: Str?, edit worked_out: List<Share>) -> Lot {
   @stock.issue(movement.quantity, shipment, edit worked_out) catch Shortage(shortage) {
-    on_hand = ledger.show_quantity(shortage.on_hand)
+    on_hand = show_quantity(shortage.on_hand)
     fail mistake(movement, "only {on_hand} of {movement.item} in stock on {movement.date}")
   }
 }
@@ -94,7 +94,7 @@ fn nothing_to_return(movement: Movement, original: Str) -> Mistake {
 }
 
 fn too_many_returned(movement: Movement, returnable: Quantity) -> Mistake {
-  left = ledger.show_quantity(returnable)
+  left = show_quantity(returnable)
   mistake(movement, "only {left} of {movement.item} left to return from {movement.ref}")
 }
 

@@ -2,14 +2,14 @@ import ./samples { ledger_of }
 
 // Returns the last row's flow. The two purchases cost 11.00 and 21.00 a unit, with their charges.
 fn last_flow(method: Method, rows: Str) -> Flow {
-  book = ledger_of([
+  ledger = ledger_of([
     "2026-01-01,purchase,S1,tea,10,100,,",
     "2026-01-02,sale,I1,tea,5,,,",
     "2026-01-03,purchase,S2,tea,5,100,,",
     rows,
   ])
   var item = Item(method), worked_out = List<Share>(), flow = Flow()
-  for movement in book.movements {
+  for movement in ledger.movements {
     is_purchase = movement.kind is :purchase(_, _)
     charges = Money(if is_purchase { movement.quantity.to_int(:down) } else { 0 })
     flow = item.apply(movement, charges, edit worked_out)

@@ -1,7 +1,7 @@
 import ./samples { amended_csv_of, booked_csv_of, ledger_of }
 
 test "each kind of row is read" {
-  book = ledger_of([
+  ledger = ledger_of([
     "2026-12-01,purchase,S1,tea,2.5,10.50,3,",
     "2026-12-02,sale,I1,tea,1,,,",
     "2026-12-03,customer_return,I1,tea,1,,,",
@@ -9,13 +9,13 @@ test "each kind of row is read" {
     "2026-12-31,close,,,,,,",
     "2027-01-05,charge,S1,,,-7,,value",
   ])
-  expect book.movements.map(movement => movement.kind)
+  expect ledger.movements.map(movement => movement.kind)
     == [:purchase(10.50, some(3)), :sale, :customer_return, :supplier_return(4.20)]
-  expect book.movements[0].quantity == 2.5
+  expect ledger.movements[0].quantity == 2.5
   date = Date.read("2027-01-05") else panic("it's a date")
-  expect book.charges
+  expect ledger.charges
     == [Charge { line: 7, place: 7, date, shipment: "S1", amount: -7, basis: :value }]
-  expect book.closes.map(close => "{close.line} {close.first_open}") == ["6 2027-01"]
+  expect ledger.closes.map(close => "{close.line} {close.first_open}") == ["6 2027-01"]
 }
 
 const bad_rows: [(Str, Str)] = [
@@ -48,12 +48,12 @@ test "a bad row is refused, with its line" {
 }
 
 test "a close may record what was booked" {
-  book = parse(booked_csv_of([
+  ledger = parse(booked_csv_of([
     "2026-01-31,close,,,,,,,oldest first,3.33,6.67",
     "2026-02-28,close,,,,,,,,, ",
     "2026-03-31,close,,,,,,, moving average ,-49,0",
   ]))
-  expect book.closes.map(close => close.booked) == [
+  expect ledger.closes.map(close => close.booked) == [
     some(Booked { method: :fifo, cogs: 3.33, stock: 6.67 }),
     none,
     some(Booked { method: :average, cogs: -49, stock: 0 }),

@@ -26,16 +26,16 @@ Options is cli.Cli {
 }
 
 fn run(options: Options) {
-  book = ledger_csv.parse(io.read_text(options.file.path()))
+  ledger = ledger_csv.parse(io.read_text(options.file.path()))
   output = if options.section is some(section) {
     shown = match options.month {
-      none => Report.of(book).table(section)
-      some(month) => stock_at(month, book)
+      none => Report.of(ledger).table(section)
+      some(month) => stock_at(month, ledger)
     }
 
     if options.csv { shown.as_csv() } else { shown.as_text() }
   } else {
-    Report.of(book).summary()
+    Report.of(ledger).summary()
   }
 
   io.with_stdout(print => print(output))

@@ -10,18 +10,18 @@ import ./report { checked_report }
 import ./stock_table { names_in, shows_stock, stock_table }
 import ./tables { Table, shows }
 
-pub fn stock_at(month: YearMonth, book: Ledger) -> Table {
-  spec goods = dated_through(month, known_for(month, book))
+pub fn stock_at(month: YearMonth, ledger: Ledger) -> Table {
+  spec goods = dated_through(month, known_for(month, ledger))
 
   // There's no list unless the whole ledger passes its checks.
-  claim if succeeds { checked_report(book) returned _ }
+  claim if succeeds { checked_report(ledger) returned _ }
 
   // It has each item that had come by then, once, with its values.
   claim if succeeds { is_permutation(names_in(result.rows), items_in(goods)) }
   claim if succeeds {
     any MonthEnd.of(named, known) returned end {
       named == month
-        and known == known_for(month, book)
+        and known == known_for(month, ledger)
         and shows_stock(result.rows, end.fifo.items, end.average.items)
     }
   }
@@ -35,21 +35,21 @@ pub fn stock_at(month: YearMonth, book: Ledger) -> Table {
 
   with Decimals = AnswerCache() {
     // This refuses a mistake in any month, and leaves every share that's needed in the cache.
-    _ = checked_report(book)
-    end = MonthEnd.of(month, known_for(month, book))
+    _ = checked_report(ledger)
+    end = MonthEnd.of(month, known_for(month, ledger))
     stock_table("Closing stock at {month.last_day()}", end.fifo.items, end.average.items)
   }
 }
 
 // The rows that a month's figures come from. Once it's closed, no later row may change them.
-fn known_for(month: YearMonth, book: Ledger) -> Counted {
-  claim if book.closes.all(close => close.first_open <= month) { result == book.final() }
-  claim every at, close in book.closes {
-    if newly_closes(book.closes, at, month) { result == book.above(close.line) }
+fn known_for(month: YearMonth, ledger: Ledger) -> Counted {
+  claim if ledger.closes.all(close => close.first_open <= month) { result == ledger.final() }
+  claim every at, close in ledger.closes {
+    if newly_closes(ledger.closes, at, month) { result == ledger.above(close.line) }
   }
 
-  close = book.closes.first_where(each => month < each.first_open) else return book.final()
-  book.above(close.line)
+  close = ledger.closes.first_where(each => month < each.first_open) else return ledger.final()
+  ledger.above(close.line)
 }
 
 data MonthEnd { fifo: Replay, average: Replay }

@@ -33,19 +33,19 @@ pub spec fn stock_before(journal: [Entry], month: YearMonth) -> Money {
 }
 
 // Whether a statement says just what the books do of its month.
-pub spec fn Statement.is_true_to(self, kept: Books) -> Bool {
-  @is_closed == (kept.first_open is some(open) and @month < open)
-    and @opening == stock_before(kept.journal, @month)
+pub spec fn Statement.is_true_to(self, books: Books) -> Bool {
+  @is_closed == (books.first_open is some(open) and @month < open)
+    and @opening == stock_before(books.journal, @month)
     and every figure: Figure {
-      @own.figure(figure) == booked_in(kept.journal, @month, true, figure)
-        and @corrections.figure(figure) == booked_in(kept.journal, @month, false, figure)
+      @own.figure(figure) == booked_in(books.journal, @month, true, figure)
+        and @corrections.figure(figure) == booked_in(books.journal, @month, false, figure)
     }
 }
 
 // Returns a statement for each month in which something was booked, in order.
-pub fn statements(kept: Books) -> List<Statement> {
-  claim every statement in result { statement.is_true_to(kept) }
-  claim every entry in kept.journal {
+pub fn statements(books: Books) -> List<Statement> {
+  claim every statement in result { statement.is_true_to(books) }
+  claim every entry in books.journal {
     any statement in result { statement.month == entry.booked_in }
   }
 
@@ -54,27 +54,27 @@ pub fn statements(kept: Books) -> List<Statement> {
     result[at - 1].month < result[at].month and result[at].opening == result[at - 1].closing()
   }
 
-  claim (result.last()?.closing() else 0) == kept.journal.sum(entry => entry.flow.stock)
+  claim (result.last()?.closing() else 0) == books.journal.sum(entry => entry.flow.stock)
 
-  by_month = flows_by_month(kept.journal)
+  by_month = flows_by_month(books.journal)
   months = by_month.keys().sorted()
   prove every j in 0..months.size {
     every i in 0..j { months[i] < months[j] }
   }
 
-  prove every entry in kept.journal { months.has(entry.booked_in) }
+  prove every entry in books.journal { months.has(entry.booked_in) }
   var all = List<Statement>(), opening = Money(0)
-  proof running_stock(kept.journal, months, 0)
+  proof running_stock(books.journal, months, 0)
   for at, month in months {
     invariant all.size == at
-      and every i, statement in all { statement.month == months[i] and statement.is_true_to(kept) }
+      and every i, statement in all { statement.month == months[i] and statement.is_true_to(books) }
     invariant opening == (all.last()?.closing() else 0)
     invariant every i in 1..all.size { all[i].opening == all[i - 1].closing() }
-    invariant opening == stock_up_to(kept.journal, months, at)
+    invariant opening == stock_up_to(books.journal, months, at)
 
-    proof running_stock(kept.journal, months, at)
+    proof running_stock(books.journal, months, at)
     booked = by_month[month]
-    is_closed = kept.first_open is some(open) and month < open
+    is_closed = books.first_open is some(open) and month < open
     statement = Statement {
       month,
       is_closed,
@@ -99,17 +99,17 @@ pub fn statements(kept: Books) -> List<Statement> {
 }
 
 // Returns the entries that correct a closed month, in the order that they're listed.
-pub fn corrections(kept: Books) -> List<Entry> {
-  claim is_permutation(result, kept.journal.filter(entry => entry.booked_in != entry.month))
+pub fn corrections(books: Books) -> List<Entry> {
+  claim is_permutation(result, books.journal.filter(entry => entry.booked_in != entry.month))
 
   // Those that are booked in a month come to just the corrections in its statement.
   claim every month: YearMonth {
     every figure: Figure {
-      booked_in(result, month, false, figure) == booked_in(kept.journal, month, false, figure)
+      booked_in(result, month, false, figure) == booked_in(books.journal, month, false, figure)
     }
   }
 
-  var entries = kept.journal.filter(entry => entry.is_correction())
+  var entries = books.journal.filter(entry => entry.is_correction())
   entries.sort_by(entry => (entry.booked_in, entry.month, entry.item[..]))
   entries
 }

@@ -53,11 +53,11 @@ pub fn months_table(fifo: Books, average: Books) -> Table {
   }
 }
 
-fn month_rows(kept: Books) -> List<List<Text>> {
-  claim shows_statements(result, kept.method, statements(kept))
+fn month_rows(books: Books) -> List<List<Text>> {
+  claim shows_statements(result, books.method, statements(books))
   claim every cells in result { month_adds_up(cells) }
 
-  statements(kept).map(statement => month_row(kept.method.title, statement))
+  statements(books).map(statement => month_row(books.method.title, statement))
 }
 
 fn month_row(method: Str, statement: Statement) -> List<Text> {

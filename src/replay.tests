@@ -4,8 +4,8 @@ import ./ledger { Mistake }
 import ./samples { ledger_of }
 
 fn replay_of(rows: [Text]) -> Replay {
-  book = ledger_of(rows)
-  Replay.of(book.movements, allocate(book.movements, book.charges).charges, each(Method.all))
+  ledger = ledger_of(rows)
+  Replay.of(ledger.movements, allocate(ledger.movements, ledger.charges).charges, each(Method.all))
 }
 
 test "a late bill reaches the units that were sold, and those that came back" {

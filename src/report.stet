@@ -20,43 +20,47 @@ pub type Report { fifo: Books, average: Books, amendments: List<Amendment> }
   claim @fifo.close_roundings.size == @average.close_roundings.size
   claim have_same_units(@fifo.latest.items, @average.latest.items)
 
-pub fn Report.of(book: Ledger) -> Report {
+pub fn Report.of(ledger: Ledger) -> Report {
   // All that's proved of the books holds of the report's, for this very ledger.
   claim if succeeds {
-    (any Books.of(given, _) returned kept { given == book and identical(result.fifo, kept) })
-      and any Books.of(given, _) returned kept { given == book and identical(result.average, kept) }
+    (any Books.of(given, _) returned books { given == ledger and identical(result.fifo, books) })
+      and any Books.of(given, _) returned books {
+        given == ledger and identical(result.average, books)
+      }
   }
 
-  claim if succeeds { result.amendments == book.amendments }
+  claim if succeeds { result.amendments == ledger.amendments }
 
   // There's no report whose months table disagrees with a figure that a close recorded.
   claim if succeeds {
-    every at in 0..book.closes.size {
-      still_holds(book.closes, at, statements(result.fifo), statements(result.average))
+    every at in 0..ledger.closes.size {
+      still_holds(ledger.closes, at, statements(result.fifo), statements(result.average))
     }
   }
 
-  with Decimals = AnswerCache() { checked_report(book) }
+  with Decimals = AnswerCache() { checked_report(ledger) }
 }
 
 // Costs the whole ledger, and holds it against what its closes recorded. Unlike Report.of, it
 // leaves the cache of shares to its caller, which can then go on using it.
-pub fn checked_report(book: Ledger) -> Report {
+pub fn checked_report(ledger: Ledger) -> Report {
   claim if succeeds {
-    (any Books.of(given, _) returned kept { given == book and identical(result.fifo, kept) })
-      and any Books.of(given, _) returned kept { given == book and identical(result.average, kept) }
+    (any Books.of(given, _) returned books { given == ledger and identical(result.fifo, books) })
+      and any Books.of(given, _) returned books {
+        given == ledger and identical(result.average, books)
+      }
   }
 
   claim if succeeds {
-    every at in 0..book.closes.size {
-      still_holds(book.closes, at, statements(result.fifo), statements(result.average))
+    every at in 0..ledger.closes.size {
+      still_holds(ledger.closes, at, statements(result.fifo), statements(result.average))
     }
   }
 
-  fifo = Books.of(book, :fifo)
-  average = Books.of(book, :average)
-  check_booked(book.closes, statements(fifo), statements(average))
-  Report { fifo, average, amendments: book.amendments }
+  fifo = Books.of(ledger, :fifo)
+  average = Books.of(ledger, :average)
+  check_booked(ledger.closes, statements(fifo), statements(average))
+  Report { fifo, average, amendments: ledger.amendments }
 }
 
 // Nearly every sale can have a rounding, so the summary only counts them, and the amendments.

@@ -171,8 +171,8 @@ test "a quantity or a weight may have three places" {
 }
 
 test "an item or a ref may have an exponent with no plus sign" {
-  book = ledger_of(["2026-01-01,sale,1E5,2e3,1,,,"])
-  expect book.movements.map(movement => "{movement.ref} {movement.item}") == ["1E5 2e3"]
+  ledger = ledger_of(["2026-01-01,sale,1E5,2e3,1,,,"])
+  expect ledger.movements.map(movement => "{movement.ref} {movement.item}") == ["1E5 2e3"]
 }
 
 // Every cell by which rows are matched, as its column and the text before it and after it.
@@ -237,9 +237,9 @@ test "any other code is read as it's written, however like a shortened number it
   if ["9E+9", "9e+9", "9.9E+9", "9.9e+9"].has(shape_of(code)) {
     expect parse(text) fails Mistake { line: 2, .. }
   } else {
-    book = parse(text)
-    expect book.movements[0].ref == code and book.movements[0].item == code
-    expect book.amendments[0].was.line() == 2
+    ledger = parse(text)
+    expect ledger.movements[0].ref == code and ledger.movements[0].item == code
+    expect ledger.amendments[0].was.line() == 2
   }
 }
 

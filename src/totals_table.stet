@@ -7,13 +7,13 @@ pub spec fn lists_totals(rows: [List<Text>], fifo: Books, average: Books) -> Boo
   rows.size == 2 and shows_totals(rows[0], fifo) and shows_totals(rows[1], average)
 }
 
-spec fn shows_totals(cells: [Text], kept: Books) -> Bool {
+spec fn shows_totals(cells: [Text], books: Books) -> Bool {
   cells.size == 5
-    and cells[0] == kept.method.title
-    and shows(cells[1], kept.journal.sum(entry => entry.flow.purchases))
-    and shows(cells[2], kept.journal.sum(entry => entry.flow.charges))
-    and shows(cells[3], kept.journal.sum(entry => entry.flow.sold))
-    and shows(cells[4], kept.latest.items.values().sum(item => item.stock.value()))
+    and cells[0] == books.method.title
+    and shows(cells[1], books.journal.sum(entry => entry.flow.purchases))
+    and shows(cells[2], books.journal.sum(entry => entry.flow.charges))
+    and shows(cells[3], books.journal.sum(entry => entry.flow.sold))
+    and shows(cells[4], books.latest.items.values().sum(item => item.stock.value()))
 }
 
 pub fn totals_table(fifo: Books, average: Books) -> Table {
@@ -27,8 +27,8 @@ pub fn totals_table(fifo: Books, average: Books) -> Table {
   }
 }
 
-fn totals_row(kept: Books) -> List<Text> {
-  claim shows_totals(result, kept)
+fn totals_row(books: Books) -> List<Text> {
+  claim shows_totals(result, books)
 
-  row([kept.method.title], figures_of(Flow.total(kept.journal.map(entry => entry.flow))))
+  row([books.method.title], figures_of(Flow.total(books.journal.map(entry => entry.flow))))
 }
