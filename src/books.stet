@@ -43,7 +43,11 @@ spec fn is_booked_properly(entry: Entry, closes: [Close]) -> Bool {
 
 // The roundings that were made in working out a close, of charges and of sales and returns. It
 // leaves out those that the final replay or an earlier close made too, which is most of them.
-pub data CloseRoundings { month: YearMonth, charges: List<Rounding>, costs: List<Rounding> }
+pub data CloseRoundings {
+  month: YearMonth,
+  charge_roundings: List<Rounding>,
+  cost_roundings: List<Rounding>,
+}
 
 // A close's replay, and the roundings of the charges that went into it.
 data Reckoning { replay: Replay, charge_roundings: List<Rounding> }
@@ -65,11 +69,11 @@ pub type Books {
 pub fn Books.of(ledger: Ledger, method: Method) -> Books {
   // Only the rows that no amendment names count in the end.
   spec goods = ledger.movements.filter(movement => ledger.counts(movement.line))
-  spec costs = ledger.charges.filter(charge => ledger.counts(charge.line))
+  spec bills = ledger.bills.filter(bill => ledger.counts(bill.line))
 
   // Purchases and charges equal the cost of goods sold plus remaining stock.
   claim if succeeds {
-    goods.sum(movement => movement.paid()) + costs.sum(charge => charge.amount)
+    goods.sum(movement => movement.paid()) + bills.sum(bill => bill.amount)
       == result.journal.sum(entry => entry.flow.sold)
         + result.latest.items.values().sum(item => item.stock.value())
   }
@@ -81,13 +85,13 @@ pub fn Books.of(ledger: Ledger, method: Method) -> Books {
   // In the end, all the bills are spread over all the goods, which are costed from the start. That
   // takes no notice of the closes, so it's the same whichever side of one a bill came.
   claim if succeeds {
-    any allocate(movements, bills) returned spread {
+    any allocate(movements, allocated) returned spread {
       movements == goods
-        and bills == costs
+        and allocated == bills
         and result.charge_roundings == spread.roundings
         and any Replay.of(replayed, borne, used) returned replay {
           replayed == movements
-            and borne == spread.charges
+            and borne == spread.borne
             and used == method
             and identical(result.latest, replay)
         }
@@ -125,8 +129,8 @@ pub fn Books.of(ledger: Ledger, method: Method) -> Books {
 
   // This comes first so that a mistake is described as it stands in the whole ledger.
   counted = ledger.final()
-  allocation = allocate(counted.movements, counted.charges)
-  current = Replay.of(counted.movements, allocation.charges, method)
+  allocation = allocate(counted.movements, counted.bills)
+  current = Replay.of(counted.movements, allocation.borne, method)
   var books = Books { method, latest: Replay.empty(), charge_roundings: allocation.roundings }
   books.post_closes(ledger, current.roundings)
   books.post(current)
@@ -134,7 +138,7 @@ pub fn Books.of(ledger: Ledger, method: Method) -> Books {
   books
 }
 
-fn Books.post_closes(edit self, ledger: Ledger, final_costs: [Rounding]) {
+fn Books.post_closes(edit self, ledger: Ledger, final_cost_roundings: [Rounding]) {
   proved require @close_roundings.is_empty()
   proved require @journal.is_empty() and @latest.flows.is_empty() and @first_open is none
   claim @method == old @method and @charge_roundings == old @charge_roundings
@@ -144,7 +148,7 @@ fn Books.post_closes(edit self, ledger: Ledger, final_costs: [Rounding]) {
 
   claim if succeeds { @keeps_each_close() }
   claim if succeeds {
-    @close_roundings.size == ledger.closes.size and @keeps_close_roundings(final_costs)
+    @close_roundings.size == ledger.closes.size and @keeps_close_roundings(final_cost_roundings)
   }
 
   claim if succeeds {
@@ -154,24 +158,26 @@ fn Books.post_closes(edit self, ledger: Ledger, final_costs: [Rounding]) {
   claim if succeeds { @first_open == ledger.closes.last()?.first_open }
 
   if ledger.closes.is_empty() { return }  // The sets can be large.
-  var listed_charges = Set.of(@charge_roundings), listed_costs = Set.of(final_costs)
+  var listed_charge_roundings = Set.of(@charge_roundings)
+  var listed_cost_roundings = Set.of(final_cost_roundings)
   for at, close in ledger.closes {
     invariant @first_open == ledger.closes[..at].last()?.first_open
     invariant every done in ledger.closes[..at] { replay_at(close: done) returned _ }
     invariant every entry in @journal { is_booked_properly(entry, ledger.closes) }
     invariant @has_only_closed_months()
     invariant @keeps_each_close()
-    invariant @close_roundings.size == at and @keeps_close_roundings(final_costs)
+    invariant @close_roundings.size == at and @keeps_close_roundings(final_cost_roundings)
     invariant every rounding: Rounding {
-      listed_charges.has(rounding) == @lists_charge(rounding)
-        and listed_costs.has(rounding) == @lists_cost(rounding, final_costs)
+      listed_charge_roundings.has(rounding) == @lists_charge_rounding(rounding)
+        and listed_cost_roundings.has(rounding)
+          == @lists_cost_rounding(rounding, final_cost_roundings)
     }
 
     Reckoning { replay, charge_roundings } = replay_at(close, ledger.above(close.line), @method)
     @close_roundings.push(CloseRoundings {
       month: close.month(),
-      charges: not_yet_listed(charge_roundings, edit listed_charges),
-      costs: not_yet_listed(replay.roundings, edit listed_costs),
+      charge_roundings: not_yet_listed(charge_roundings, edit listed_charge_roundings),
+      cost_roundings: not_yet_listed(replay.roundings, edit listed_cost_roundings),
     })
 
     spec before = self
@@ -199,26 +205,34 @@ fn not_yet_listed(roundings: [Rounding], edit listed: Set<Rounding>) -> List<Rou
 
 // Whether each rounding of each close so far is among the final ones, or is kept for some close,
 // and what's kept for a close was made in working it out.
-spec fn Books.keeps_close_roundings(self, final_costs: [Rounding]) -> Bool {
+spec fn Books.keeps_close_roundings(self, final_cost_roundings: [Rounding]) -> Bool {
   (every replay_at(_, _, _) returned then {
-    (every rounding in then.charge_roundings { @lists_charge(rounding) })
-      and every rounding in then.replay.roundings { @lists_cost(rounding, final_costs) }
+    (every rounding in then.charge_roundings { @lists_charge_rounding(rounding) })
+      and every rounding in then.replay.roundings {
+        @lists_cost_rounding(rounding, final_cost_roundings)
+      }
   })
-    and every kept in @close_roundings {
+    and every at_close in @close_roundings {
       any replay_at(close, _, _) returned then {
-        kept.month.plus_months(1) == close.first_open
-          and (every rounding in kept.charges { then.charge_roundings.has(rounding) })
-          and every rounding in kept.costs { then.replay.roundings.has(rounding) }
+        at_close.month.plus_months(1) == close.first_open
+          and (every rounding in at_close.charge_roundings { then.charge_roundings.has(rounding) })
+          and every rounding in at_close.cost_roundings { then.replay.roundings.has(rounding) }
       }
     }
 }
 
-spec fn Books.lists_charge(self, rounding: Rounding) -> Bool {
-  @charge_roundings.has(rounding) or any kept in @close_roundings { kept.charges.has(rounding) }
+spec fn Books.lists_charge_rounding(self, rounding: Rounding) -> Bool {
+  @charge_roundings.has(rounding)
+    or any at_close in @close_roundings { at_close.charge_roundings.has(rounding) }
 }
 
-spec fn Books.lists_cost(self, rounding: Rounding, final_costs: [Rounding]) -> Bool {
-  final_costs.has(rounding) or any kept in @close_roundings { kept.costs.has(rounding) }
+spec fn Books.lists_cost_rounding(
+  self,
+  rounding: Rounding,
+  final_cost_roundings: [Rounding],
+) -> Bool {
+  final_cost_roundings.has(rounding)
+    or any at_close in @close_roundings { at_close.cost_roundings.has(rounding) }
 }
 
 // Whether the months of each close so far are still closed, and come to just its replay.

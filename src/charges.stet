@@ -4,7 +4,7 @@ import ./ledger { Basis, Charge, Mistake, Movement }
 import ./shares { Rounding }
 
 pub data Allocation {
-  charges: List<Money>,  // what each of the ledger's movements bears, in the same order
+  borne: List<Money>,  // what each of the ledger's movements bears, in the same order
   roundings: List<Rounding>,
 }
 
@@ -49,19 +49,17 @@ spec fn most_of(bills: [Charge], movement: Movement, movements: [Movement]) -> I
 }
 
 // Whether the bills are spread in full, and each line bears its fair share of every one.
-spec fn is_spread_fairly(charges: [Money], bills: [Charge], movements: [Movement]) -> Bool {
-  charges.size == movements.size
-    and charges.sum() == bills.sum(bill => bill.amount)
+spec fn is_spread_fairly(borne: [Money], bills: [Charge], movements: [Movement]) -> Bool {
+  borne.size == movements.size
+    and borne.sum() == bills.sum(bill => bill.amount)
     and every at, movement in movements {
-      least_of(bills, movement, movements)
-        <= charges[at].units
-        <= most_of(bills, movement, movements)
+      least_of(bills, movement, movements) <= borne[at].units <= most_of(bills, movement, movements)
     }
 }
 
 pub fn allocate(movements: [Movement], bills: [Charge]) -> Allocation {
   // This holds wherever in the ledger a bill stands.
-  claim if succeeds { is_spread_fairly(result.charges, bills, movements) }
+  claim if succeeds { is_spread_fairly(result.borne, bills, movements) }
 
   // The roundings are those of the shares that are used.
   claim if succeeds {
@@ -71,7 +69,7 @@ pub fn allocate(movements: [Movement], bills: [Charge]) -> Allocation {
   // Each bill is rounded by itself, so their stray cents can take a line below zero where the
   // credits don't. Such a shipment's bills are added up first.
   separately = spread_each(movements, bills)
-  overdrawn = shipments_below_zero(movements, separately.charges)
+  overdrawn = shipments_below_zero(movements, separately.borne)
   if overdrawn.is_empty() { return separately }
   spread_each(movements, combine(bills, overdrawn))
 }
@@ -96,10 +94,10 @@ pub fn bills_due(bills: [Charge], movements: [Movement], count: Size) -> List<Ch
   due
 }
 
-fn shipments_below_zero(movements: [Movement], charges: [Money]) -> Set<Text> {
+fn shipments_below_zero(movements: [Movement], borne: [Money]) -> Set<Text> {
   var shipments = Set<Text>()
   for at, movement in movements {
-    if movement.kind is :purchase(price, _) and price + charges[at] < 0 {
+    if movement.kind is :purchase(price, _) and price + borne[at] < 0 {
       shipments.add(movement.ref)
     }
   }
@@ -173,20 +171,20 @@ proof fn quotients_add(a: Int, b: Int, whole: Int) {
 }
 
 fn spread_each(movements: [Movement], bills: [Charge]) -> Allocation {
-  claim if succeeds { is_spread_fairly(result.charges, bills, movements) }
+  claim if succeeds { is_spread_fairly(result.borne, bills, movements) }
 
   // Every share that was rounded is reported.
   claim if succeeds { shares.lists_rounded(result.roundings, shares.spread_out()) }
 
   shipments = purchases_by_shipment(movements)
-  var charges = List.filled(movements.size, Money(0)), roundings = List<Rounding>()
+  var borne = List.filled(movements.size, Money(0)), roundings = List<Rounding>()
   for charge in bills {
     purchases = shipments.get(charge.shipment)
       else fail Mistake { line: charge.line, message: "no purchase has the ref {charge.shipment}" }
-    add_charge(edit charges, edit roundings, charge, purchases, movements)
+    add_charge(edit borne, edit roundings, charge, purchases, movements)
   }
 
-  Allocation { charges, roundings }
+  Allocation { borne, roundings }
 }
 
 spec fn positions_of(shipment: Str, movements: [Movement], end: Int) -> [Int] {
@@ -216,25 +214,25 @@ fn purchases_by_shipment(movements: [Movement]) -> Map<Text, List<Int>> {
 }
 
 fn add_charge(
-  edit charges: List<Money>,
+  edit borne: List<Money>,
   edit roundings: List<Rounding>,
   charge: Charge,
   purchases: [Int],
   movements: [Movement],
 ) {
-  proved require charges.size == movements.size
+  proved require borne.size == movements.size
   proved require purchases == positions_of(charge.shipment, movements, movements.size)
-  claim charges.size == movements.size
+  claim borne.size == movements.size
   claim if succeeds {
     (old roundings).is_prefix_of(roundings)
       and shares.lists_rounded(roundings[(old roundings).size..], shares.spread_out())
   }
 
-  claim if succeeds { charges.sum() == (old charges).sum() + charge.amount }
+  claim if succeeds { borne.sum() == (old borne).sum() + charge.amount }
   claim if succeeds {
     every at, movement in movements {
       least_share(charge, movement, movements)
-        <= charges[at].units - (old charges)[at].units
+        <= borne[at].units - (old borne)[at].units
         <= most_share(charge, movement, movements)
     }
   }
@@ -270,15 +268,15 @@ fn add_charge(
     invariant (old roundings).is_prefix_of(roundings)
       and shares.lists_rounded(roundings[(old roundings).size..], parts[..done])
     invariant every i, place in purchases {
-      charges[place] == (old charges)[place] + if i < done { parts[i].amount } else { 0 }
+      borne[place] == (old borne)[place] + if i < done { parts[i].amount } else { 0 }
     }
 
     invariant every place in 0..movements.size {
-      purchases.has(place) or charges[place] == (old charges)[place]
+      purchases.has(place) or borne[place] == (old borne)[place]
     }
 
     at = purchases[done]
-    charges[at] += share.amount
+    borne[at] += share.amount
     shares.note_rounding(edit roundings, share, charge.line, movements[at].item)
   }
 }

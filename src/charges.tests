@@ -8,17 +8,17 @@ fn with_shipments(rows: Str) -> Allocation {
     "2026-01-07,purchase,S2,tea,10,0,,",
     rows,
   ])
-  allocate(ledger.movements, ledger.charges)
+  allocate(ledger.movements, ledger.bills)
 }
 
 test "a charge falls only on its shipment's purchases, by weight or by value" {
-  expect with_shipments("2026-02-01,charge,S1,,,60,,weight").charges == [20, 40, 0, 0]
-  expect with_shipments("2026-02-01,charge,S1,,,60,,value").charges == [45, 15, 0, 0]
+  expect with_shipments("2026-02-01,charge,S1,,,60,,weight").borne == [20, 40, 0, 0]
+  expect with_shipments("2026-02-01,charge,S1,,,60,,value").borne == [45, 15, 0, 0]
 }
 
 test "value means the price, without earlier charges" {
   both = with_shipments("2026-02-01,charge,S1,,,60,,weight\n2026-02-01,charge,S1,,,60,,value")
-  expect both == Allocation { charges: [65, 55, 0, 0], roundings: [] }
+  expect both == Allocation { borne: [65, 55, 0, 0], roundings: [] }
 }
 
 test "rounded shares are reported with the charge's line" {
@@ -50,7 +50,7 @@ test "a shipment that's credited in full by two notes costs nothing" {
     "2026-01-06,charge,S1,,,-100,,value",
     "2026-01-07,charge,S1,,,-200,,value",
   ])
-  expect allocate(ledger.movements, ledger.charges).charges == [-100, -100, -100]
+  expect allocate(ledger.movements, ledger.bills).borne == [-100, -100, -100]
 }
 
 test "only a shipment with a line below zero has its charges added up, on the first one's line" {
@@ -65,7 +65,7 @@ test "only a shipment with a line below zero has its charges added up, on the fi
     "2026-01-06,charge,S1,,,-0.01,,weight\n2026-01-06,charge,S1,,,-0.01,,weight",
     "2026-01-06,charge,S2,,,0.01,,weight\n2026-01-06,charge,S2,,,0.01,,weight",
   ])
-  allocation = allocate(ledger.movements, ledger.charges)
-  expect allocation.charges == [0.01, 0, 0.02, 0]
+  allocation = allocate(ledger.movements, ledger.bills)
+  expect allocation.borne == [0.01, 0, 0.02, 0]
   expect allocation.roundings.map(rounding => rounding.line) == [6, 6, 12, 12, 13, 13]
 }

@@ -14,11 +14,11 @@ pub fn Ids.add(edit self, take id: Text, row: Labeled) {
 }
 
 // Returns the row that the amendment on `line` names, which can't then be named again.
-pub fn Ids.amend(edit self, id: Str, line: Int, movements: [Movement], charges: [Charge]) -> Row {
+pub fn Ids.amend(edit self, id: Str, line: Int, movements: [Movement], bills: [Charge]) -> Row {
   labeled = @rows.get(id) else fail Mistake { line, message: "no row above has the id {id}" }
   row: Row = match labeled {
     :movement(at) => :movement(movements[at])
-    :charge(at) => :charge(charges[at])
+    :charge(at) => :charge(bills[at])
     :close => fail Mistake { line, message: "{id} is a close, which can't be replaced or voided" }
     :void => fail Mistake { line, message: "{id} is a void, which can't be replaced or voided" }
     :amended(on_line) => fail Mistake {

@@ -15,16 +15,16 @@ pub type Item {
 
 pub fn Item.new(method: Method) -> Item { Item { stock: Stock(method) } }
 
-// `charges` is the movement's share of its shipment's charges.
+// `borne` is the movement's share of its shipment's bills.
 pub fn Item.apply(
   edit self,
   movement: Movement,
-  charges: Money,
+  borne: Money,
   edit worked_out: List<Share>,
 ) -> Flow {
-  require charges == 0 or movement.kind is :purchase(_, _)
+  require borne == 0 or movement.kind is :purchase(_, _)
   claim if succeeds {
-    result.purchases == movement.paid() and result.charges == charges
+    result.purchases == movement.paid() and result.charges == borne
   }
 
   claim if succeeds { @stock.value() == old @stock.value() + result.stock }
@@ -35,22 +35,22 @@ pub fn Item.apply(
   claim if succeeds { worked_out == old worked_out + shares.prorated() }
 
   match movement.kind {
-    :purchase(price, _) => @purchase(movement, price, charges)
+    :purchase(price, _) => @purchase(movement, price, borne)
     :sale => @sell(movement, edit worked_out)
     :customer_return => @take_back(movement, edit worked_out)
     :supplier_return(refund) => @send_back(movement, refund, edit worked_out)
   }
 }
 
-fn Item.purchase(edit self, movement: Movement, price: Money, charges: Money) -> Flow {
-  cost = price + charges
+fn Item.purchase(edit self, movement: Movement, price: Money, borne: Money) -> Flow {
+  cost = price + borne
   if cost < 0 {
     fail mistake(movement, "credit notes bring the cost of this purchase to {cost}")
   }
 
   @stock.receive(Lot(movement.quantity, cost), movement.ref)
   @bought.get_or_insert(movement.ref, 0) += movement.quantity
-  Flow(purchases: price, charges: charges, stock: cost)
+  Flow(purchases: price, charges: borne, stock: cost)
 }
 
 fn Item.sell(edit self, movement: Movement, edit worked_out: List<Share>) -> Flow {

@@ -11,8 +11,8 @@ fn last_flow(method: Method, rows: Str) -> Flow {
   var item = Item(method), worked_out = List<Share>(), flow = Flow()
   for movement in ledger.movements {
     is_purchase = movement.kind is :purchase(_, _)
-    charges = Money(if is_purchase { movement.quantity.to_int(:down) } else { 0 })
-    flow = item.apply(movement, charges, edit worked_out)
+    borne = Money(if is_purchase { movement.quantity.to_int(:down) } else { 0 })
+    flow = item.apply(movement, borne, edit worked_out)
   }
 
   flow

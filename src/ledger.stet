@@ -89,12 +89,12 @@ pub data Booked { method: Method, cogs: Money, stock: Money }
 // Every row that was entered, including those that no longer count.
 pub type Ledger {
   pub readonly movements: List<Movement>,
-  pub readonly charges: List<Charge>,
+  pub readonly bills: List<Charge>,
   pub readonly closes: List<Close>,
   pub readonly amendments: List<Amendment>,
 }
   claim @movements.sorted((a, b) => comes_first(a, b))
-  claim @charges.sorted((a, b) => is_spread_first(a, b))
+  claim @bills.sorted((a, b) => is_spread_first(a, b))
   claim are_in_order(@closes)
 
 // Movements are costed by date, and by place within a day. Rows with the same place never count
@@ -114,22 +114,22 @@ pub spec fn are_in_order(closes: [Close]) -> Bool {
 
 pub fn Ledger.new(
   take movements: List<Movement>,
-  take charges: List<Charge>,
+  take bills: List<Charge>,
   take closes: List<Close>,
   take amendments: List<Amendment>,
 ) -> Ledger {
   proved require are_in_order(closes)
   claim is_permutation(result.movements, old movements)
-  claim is_permutation(result.charges, old charges)
+  claim is_permutation(result.bills, old bills)
   claim result.closes == old closes and result.amendments == old amendments
 
   movements.sort_by(movement => (movement.date, movement.place, movement.line))
-  charges.sort_by(charge => (charge.place, charge.line))
-  Ledger { movements, charges, closes, amendments }
+  bills.sort_by(bill => (bill.place, bill.line))
+  Ledger { movements, bills, closes, amendments }
 }
 
 // The rows that count at some point in the ledger, in the order that they're costed.
-pub type Counted { pub readonly movements: List<Movement>, pub readonly charges: List<Charge> }
+pub type Counted { pub readonly movements: List<Movement>, pub readonly bills: List<Charge> }
   claim @movements.sorted((a, b) => comes_first(a, b))
 
 // Whether the row on `row_line` still counts at the bottom of the ledger.
@@ -147,19 +147,19 @@ spec fn Ledger.counted_above(self, row_line: Int, line: Int) -> Bool {
 // What counts once every row has been entered.
 pub fn Ledger.final(self) -> Counted {
   claim result.movements == @movements.filter(movement => @counts(movement.line))
-  claim result.charges == @charges.filter(charge => @counts(charge.line))
+  claim result.bills == @bills.filter(bill => @counts(bill.line))
 
   named = Set.of(@amendments.map(amendment => amendment.was.line()))
   Counted {
     movements: @movements.filter(movement => not named.has(movement.line)),
-    charges: @charges.filter(charge => not named.has(charge.line)),
+    bills: @bills.filter(bill => not named.has(bill.line)),
   }
 }
 
 // What was known when a line was entered.
 pub fn Ledger.above(self, line: Int) -> Counted {
   claim result.movements == @movements.filter(movement => @counted_above(movement.line, line))
-  claim result.charges == @charges.filter(charge => @counted_above(charge.line, line))
+  claim result.bills == @bills.filter(bill => @counted_above(bill.line, line))
 
   var named = Set<Int>()
   for at, amendment in @amendments {
@@ -173,7 +173,7 @@ pub fn Ledger.above(self, line: Int) -> Counted {
 
   Counted {
     movements: @movements.filter(movement => movement.line < line and not named.has(movement.line)),
-    charges: @charges.filter(charge => charge.line < line and not named.has(charge.line)),
+    bills: @bills.filter(bill => bill.line < line and not named.has(bill.line)),
   }
 }
 
@@ -182,22 +182,22 @@ pub proof fn later_rows_were_not_known(
   before: Ledger,
   after: Ledger,
   new_movements: [Movement],
-  new_charges: [Charge],
+  new_bills: [Charge],
   new_amendments: [Amendment],
   line: Int,
 ) {
   require is_permutation(after.movements, before.movements + new_movements)
-  require is_permutation(after.charges, before.charges + new_charges)
+  require is_permutation(after.bills, before.bills + new_bills)
   require after.amendments == before.amendments + new_amendments
   require every movement in new_movements { movement.line >= line }
-  require every charge in new_charges { charge.line >= line }
+  require every bill in new_bills { bill.line >= line }
   require every amendment in new_amendments { amendment.now.line() >= line }
   require every a in before.movements {
     every b in before.movements { a.line != b.line or a == b }
   }
 
-  require every a in before.charges {
-    every b in before.charges { a.line != b.line or a == b }
+  require every a in before.bills {
+    every b in before.bills { a.line != b.line or a == b }
   }
 
   claim after.above(line) == before.above(line)
@@ -211,9 +211,9 @@ pub proof fn later_rows_were_not_known(
     (a, b) => comes_first(a, b),
   )
   keeps_the_same(
-    before.charges,
-    after.charges,
-    new_charges,
+    before.bills,
+    after.bills,
+    new_bills,
     c => before.counted_above(c.line, line),
     c => after.counted_above(c.line, line),
     (a, b) => is_spread_first(a, b),

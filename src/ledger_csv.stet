@@ -12,7 +12,7 @@ import ./ledger {
 // The rows that have been read, in the file's order.
 type Rows {
   movements: List<Movement> = [],
-  charges: List<Charge> = [],
+  bills: List<Charge> = [],
   closes: List<Close> = [],
   amendments: List<Amendment> = [],
 }
@@ -27,7 +27,7 @@ pub fn parse(text: Str) -> Ledger {
 fn parse_rows(text: Str) -> Ledger {
   var cells = CellReader(text), rows = Rows {}, ids = Ids()
   while cells.next_row() { rows.read_next(edit cells, edit ids) }
-  Ledger(take rows.movements, take rows.charges, take rows.closes, take rows.amendments)
+  Ledger(take rows.movements, take rows.bills, take rows.closes, take rows.amendments)
 }
 
 fn Rows.read_next(edit self, edit cells: CellReader, edit ids: Ids) {
@@ -39,7 +39,7 @@ fn Rows.read_next(edit self, edit cells: CellReader, edit ids: Ids) {
     :close
   } else {
     named: Row? = if kind == "void" or cells.is_filled(:replaces) {
-      ids.amend(cells.code(:replaces), cells.line(), @movements, @charges)
+      ids.amend(cells.code(:replaces), cells.line(), @movements, @bills)
     } else {
       none
     }
@@ -63,8 +63,8 @@ fn Rows.add(edit self, take row: Row) -> Labeled {
       :movement(@movements.size - 1)
     }
     :charge(charge) => {
-      @charges.push(charge)
-      :charge(@charges.size - 1)
+      @bills.push(charge)
+      :charge(@bills.size - 1)
     }
     :void(_, _) => :void
   }

@@ -13,7 +13,7 @@ test "each kind of row is read" {
     == [:purchase(10.50, some(3)), :sale, :customer_return, :supplier_return(4.20)]
   expect ledger.movements[0].quantity == 2.5
   date = Date.read("2027-01-05") else panic("it's a date")
-  expect ledger.charges
+  expect ledger.bills
     == [Charge { line: 7, place: 7, date, shipment: "S1", amount: -7, basis: :value }]
   expect ledger.closes.map(close => "{close.line} {close.first_open}") == ["6 2027-01"]
 }

@@ -27,22 +27,22 @@ pub fn Period.through(month: YearMonth, known: Counted) -> Period {
   // shares.
   claim before allocate(movements, bills) {
     movements == known.movements
-      and bills == known.charges.filter(bill => is_due(bill, known.movements, goods))
+      and bills == known.bills.filter(bill => is_due(bill, known.movements, goods))
   }
 
   claim if succeeds {
     any allocate(_, _) returned spread {
-      result.borne.is_prefix_of(spread.charges) and result.charge_roundings == spread.roundings
+      result.borne.is_prefix_of(spread.borne) and result.charge_roundings == spread.roundings
     }
   }
 
   count = known.movements.partition_point(movement => month_of(movement.date) <= month)
   prove known.movements[..count] == goods
-  var allocation = allocate(known.movements, bills_due(known.charges, known.movements, count))
-  allocation.charges.truncate(count)
+  var allocation = allocate(known.movements, bills_due(known.bills, known.movements, count))
+  allocation.borne.truncate(count)
   Period {
     movements: known.movements[..count],
-    borne: take allocation.charges,
+    borne: take allocation.borne,
     charge_roundings: take allocation.roundings,
   }
 }

@@ -39,14 +39,14 @@ pub spec fn counts_units(items: Map<Text, Item>, movements: [Movement]) -> Bool 
 }
 
 // Whether each item and month has the purchases and charges of its own movements, and no others.
-spec fn places_costs(flows: Map<ItemMonth, Flow>, movements: [Movement], charges: [Money]) -> Bool {
+spec fn places_costs(flows: Map<ItemMonth, Flow>, movements: [Movement], borne: [Money]) -> Bool {
   opaque
   every key: ItemMonth {
     figure_in(flows, key, :purchases)
         == movements.sum(movement => if belongs_to(movement, key) { movement.paid() } else { 0 })
       and figure_in(flows, key, :charges)
         == range_list(0, movements.size)
-          .sum(at => if belongs_to(movements[at], key) { charges.get(at) else 0 } else { 0 })
+          .sum(at => if belongs_to(movements[at], key) { borne.get(at) else 0 } else { 0 })
   }
 }
 
@@ -56,15 +56,15 @@ spec fn belongs_to(movement: Movement, key: ItemMonth) -> Bool {
 
 pub fn Replay.empty() -> Replay { Replay {} }
 
-// `charges` has what each movement bears.
-pub fn Replay.of(movements: [Movement], charges: [Money], method: Method) -> Replay {
-  require charges.size == movements.size
+// `borne` has what each movement bears of the bills.
+pub fn Replay.of(movements: [Movement], borne: [Money], method: Method) -> Replay {
+  require borne.size == movements.size
   claim if succeeds {
     result.flows.values().sum(flow => flow.purchases) == movements.sum(movement => movement.paid())
   }
 
   claim if succeeds {
-    result.flows.values().sum(flow => flow.charges) == charges.sum()
+    result.flows.values().sum(flow => flow.charges) == borne.sum()
   }
 
   claim if succeeds {
@@ -73,7 +73,7 @@ pub fn Replay.of(movements: [Movement], charges: [Money], method: Method) -> Rep
     }
   }
 
-  claim if succeeds { places_costs(result.flows, movements, charges) }
+  claim if succeeds { places_costs(result.flows, movements, borne) }
   claim if succeeds { counts_units(result.items, movements) }
 
   // Every share that was rounded is reported.
@@ -82,10 +82,10 @@ pub fn Replay.of(movements: [Movement], charges: [Money], method: Method) -> Rep
   var items = Map<Text, Item>(), flows = Map<ItemMonth, Flow>(), roundings = List<Rounding>()
   for at, movement in movements {
     invariant flows.values().sum(f => f.purchases) == movements[..at].sum(done => done.paid())
-    invariant flows.values().sum(f => f.charges) == charges[..at].sum()
+    invariant flows.values().sum(f => f.charges) == borne[..at].sum()
     invariant flows.values().sum(f => f.stock) == items.values().sum(each => each.stock.value())
     invariant shares.lists_rounded(roundings, shares.prorated())
-    invariant places_costs(flows, movements[..at], charges)
+    invariant places_costs(flows, movements[..at], borne)
     invariant counts_units(items, movements[..at])
     invariant every key, _ in flows {
       any done in movements { month_of(done.date) == key.month }
@@ -95,7 +95,7 @@ pub fn Replay.of(movements: [Movement], charges: [Money], method: Method) -> Rep
     spec earlier = shares.prorated()
     var worked_out = List<Share>()
     edit item = items.get_or_insert(movement.item, Item(method))
-    flow = item.apply(movement, charges[at], edit worked_out)
+    flow = item.apply(movement, borne[at], edit worked_out)
     key = ItemMonth { month: month_of(movement.date), item: movement.item }
     flows.get_or_insert(key, Flow()).add(flow)
     prove shares.prorated() == earlier + worked_out

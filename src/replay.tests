@@ -5,7 +5,7 @@ import ./samples { ledger_of }
 
 fn replay_of(rows: [Text]) -> Replay {
   ledger = ledger_of(rows)
-  Replay.of(ledger.movements, allocate(ledger.movements, ledger.charges).charges, each(Method.all))
+  Replay.of(ledger.movements, allocate(ledger.movements, ledger.bills).borne, each(Method.all))
 }
 
 test "a late bill reaches the units that were sold, and those that came back" {

@@ -13,7 +13,8 @@ spec fn roundings_through(count: Int, fifo: Books, average: Books) -> [Rounding]
   if count > 0
       and fifo.close_roundings.get(count - 1) is some(close)
       and average.close_roundings.get(count - 1) is some(averaged) {
-    roundings_through(count - 1, fifo, average) + (close.charges + close.costs + averaged.costs)
+    roundings_through(count - 1, fifo, average)
+      + (close.charge_roundings + close.cost_roundings + averaged.cost_roundings)
   } else {
     fifo.charge_roundings + fifo.latest.roundings + average.latest.roundings
   }
@@ -67,9 +68,9 @@ fn groups_of(fifo: Books, average: Books) -> List<Group> {
   for at, close in fifo.close_roundings {
     as_of = "{close.month}"
     averaged = average.close_roundings[at]
-    groups.push(Group { method: "both", as_of, roundings: close.charges })
-    groups.push(Group { method: Method.fifo.title, as_of, roundings: close.costs })
-    groups.push(Group { method: Method.average.title, as_of, roundings: averaged.costs })
+    groups.push(Group { method: "both", as_of, roundings: close.charge_roundings })
+    groups.push(Group { method: Method.fifo.title, as_of, roundings: close.cost_roundings })
+    groups.push(Group { method: Method.average.title, as_of, roundings: averaged.cost_roundings })
   }
 
   groups
