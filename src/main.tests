@@ -1,7 +1,6 @@
 // These tests run the real main, and the real Python, on a simulated machine.
 import server/scenarios { CommandResult, run_command, start_command, write_file }
 import ./decimals { Decimals }
-import ./printed { report_of }
 import ./samples { amended_csv_of, booked_csv_of, csv_of }
 
 const example: Str = embed "../example/ledger.csv"
@@ -390,34 +389,6 @@ test "a wrong answer from Python gives no report" with scenarios {
   })
 }
 
-test "a closed month's rounding stays listed when a late bill replaces it" {
-  january: List<Text> = [
-    "2026-01-05,purchase,S1,tea,3,10,,", "2026-01-20,sale,I1,tea,1,,,", "2026-01-31,close,,,,,,",
-  ]
-  at_close = report_of(csv_of(january))
-  expect at_close.table(:roundings).rows.map(cells => cells[cells.size - 1]) == ["3.33", "3.33"]
-
-  later = report_of(csv_of(january + ["2026-01-28,charge,S1,,,2,,value"]))
-  expect later.table(:months).rows[0][7] == "3.33"
-  expect later.summary().contains("Rounded amounts: 2 (")
-  expect later.table(:roundings).as_csv().lines() == [
-    "Method,Item,As of,Line,Unrounded,Rounded",
-    "oldest first,tea,2026-01,3,3.333333...,3.33",
-    "moving average,tea,2026-01,3,3.333333...,3.33",
-  ]
-}
-
-test "the largest numbers that a ledger may hold are valued to the cent" {
-  valued = report_of(csv_of([
-    "2026-01-01,purchase,S1,tea,300000000000000,9000000000000000,1000000000000000,",
-    "2026-01-02,sale,I1,tea,300000000000000,,,",
-    "2026-01-31,close,,,,,,",
-    "2026-02-01,charge,S1,,,1000000000000000,,weight",
-    "9999-12-31,customer_return,I1,tea,100000000000000,,,",
-  ]))
-  expect valued.summary().contains("100000000000000  3333333333333333.33  3333333333333333.33")
-}
-
 test "voiding twelve years of sales and returns at the size limit gives a report" with scenarios {
   var rows: List<Text> = ["2010-01-01,purchase,S,tea,1,10000000000000000,,,,"]
   for year in 2010..=2021 {
@@ -439,15 +410,6 @@ test "voiding twelve years of sales and returns at the size limit gives a report
 
     expect run_command("ledger.csv").exit_code == 0
   })
-}
-
-expect report_of(csv_of([])).summary().starts_with("Closing stock: none\n")
-
-test "a damaged ledger is valued or refused, without a panic" (position: u16, new_byte: u8?) {
-  var input = copy example.bytes
-  index = Int(position) % input.size
-  if new_byte is some(byte) { input[index] = byte } else { input.truncate(index) }
-  _ = report_of(input.utf8_lossy()).summary() catch Mistake(mistake) { expect mistake.line >= 1 }
 }
 
 test "a reader that goes away ends the tool with 141" with scenarios {

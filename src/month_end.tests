@@ -1,4 +1,9 @@
-import ./printed { printed_at }
+import ./drawn { Changes, Steps, amend, draw, entered_csv }
+import ./ledger { Method }
+import ./model { Month, show_month }
+import ./model_entries { is_possible }
+import ./model_report
+import ./printed { cents_in, column_sum, printed, printed_at, report_of }
 import ./samples { amended_csv_of, csv_of }
 
 fn list_at(month: Str, ledger_text: Str) -> List<Text> {
@@ -71,4 +76,60 @@ test "a bill that waited at a close isn't in that month's list" {
   ])
   expect list_at("2026-01", rows) == ["sample 1 0.00 0.00"]
   expect list_at("2026-02", rows) == ["sample 1 0.00 0.00", "tea 10 130.00 130.00"]
+}
+
+// These come before, among, between and after the months that can have rows.
+const listed_months: [Int] = [9, 10, 11, 12, 13, 14, 22, 23]
+
+test "each month's list agrees with the model, and with the months table" (
+  steps: Steps,
+  changes: Changes,
+) {
+  set_time_limit(120s)
+  entries = amend(draw(steps, _ => {}), changes, _ => {})
+  months = printed(report_of(entered_csv(entries)), :months)
+  for month in listed_months {
+    stock = printed_at(show_month(month), entered_csv(entries))
+    expect stock == model_report.stock_rows_at(month, entries)
+    for cells in stock {
+      if cells[1] == "0" { expect cells[2..] == ["0.00", "0.00"] }
+    }
+
+    for at, method in Method.all {
+      latest =
+        months.last_where(cells => cells[0] == method.title and cells[1] <= show_month(month))
+      expect column_sum(stock, 2 + at) == (latest.map(cells => cents_in(cells[9])) else 0)
+    }
+  }
+}
+
+test "nothing that's entered below a close changes a closed month's list" (
+  steps: Steps,
+  changes: Changes,
+) {
+  set_time_limit(120s)
+  entries = amend(draw(steps, _ => {}), changes, _ => {})
+  for at, entry in entries {
+    if not (entry.is_close() and is_possible(entries[..at + 1])) { continue }
+    for month in listed_months.filter(month => month <= entry.row.month.number) {
+      expect printed_at(show_month(month), entered_csv(entries))
+        == printed_at(show_month(month), entered_csv(entries[..at + 1]))
+    }
+  }
+}
+
+fn shares_asked_of_python() -> Int { Decimals.prorate.calls.size + Decimals.spread.calls.size }
+
+// So its roundings are among the report's, and it takes little longer.
+test "a month's list needs no share that the report doesn't work out" (
+  steps: Steps,
+  changes: Changes,
+  month: Month,
+) {
+  set_time_limit(120s)
+  entries = amend(draw(steps, _ => {}), changes, _ => {})
+  _ = report_of(entered_csv(entries))
+  for_report = shares_asked_of_python()
+  _ = printed_at(show_month(month.number), entered_csv(entries))
+  expect shares_asked_of_python() - for_report == for_report
 }

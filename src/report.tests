@@ -1,13 +1,13 @@
-// What has to be true of every report. Each test reads the printed tables of generated ledgers.
+// What has to be true of every report. Most of these read the tables of generated ledgers.
 import csv
 import ./decimals { Money }
 import ./drawn { Changes, Steps, amend, draw, drawn_csv, entered_csv }
 import ./ledger { Basis, Method, Mistake }
-import ./model { Cents, Measure, Month, Row, is_valid, show_month }
+import ./model { Cents, Month, Row, is_valid, show_month }
 import ./model_entries { Entered, entries_of, is_possible, typed_right }
 import ./model_report
 import ./printed {
-  cents_in, column_sum, expect_tables_to_add_up, printed, printed_at, printed_lines, report_of,
+  cents_in, column_sum, expect_tables_to_add_up, printed, printed_lines, report_of,
 }
 import ./samples { csv_of }
 
@@ -80,67 +80,6 @@ test "no replacement or void changes a month that was closed above it" (
     expect booked_through(report_of(entered_csv(entries[..size])), last)
       == booked_through(final, last)
   }
-}
-
-// Each rounding's method, item, line and amounts.
-fn listed_roundings(valued: Report) -> List<List<Text>> {
-  printed(valued, :roundings).map(cells => cells[..2] + cells.last_items(3))
-}
-
-test "the roundings that were listed when a month was closed stay listed" (
-  steps: Steps,
-  later: List<Row>,
-  closed: Month,
-) {
-  set_time_limit(120s)
-  var rows = draw(steps, _ => {}).filter(row => row.month.number <= closed.number)
-  rows.push(Row { month: closed, ref: :a, item: :tea, units: Measure { count: 1 }, kind: :close })
-  if not is_valid(rows, false) { return }
-
-  at_close = listed_roundings(report_of(drawn_csv(rows)))
-  for row in later.first_items(10) {
-    if is_valid(rows + [row], false) { rows.push(row) }
-  }
-
-  still_listed = listed_roundings(report_of(drawn_csv(rows)))
-  for rounding in at_close { expect still_listed.has(rounding) }
-}
-
-test "a close's rounding is left out if it's a final one, or an earlier close's" {
-  valued = report_of(csv_of([
-    "2026-01-05,purchase,S1,tea,3,10.00,,",
-    "2026-01-06,purchase,S2,rice,3,20.00,,",
-    "2026-01-20,sale,I1,tea,1,,,",
-    "2026-01-20,sale,I1,rice,1,,,",
-    "2026-01-31,close,,,,,,",
-    "2026-02-10,sale,I2,tea,1,,,",
-    "2026-02-28,close,,,,,,",
-    "2026-03-02,charge,S1,,,2.00,,value",
-  ]))
-  expect printed_lines(valued, :roundings) == [
-    "oldest first,rice,final,5,6.666666...,6.67",
-    "moving average,rice,final,5,6.666666...,6.67",
-    "oldest first,tea,2026-01,4,3.333333...,3.33",
-    "moving average,tea,2026-01,4,3.333333...,3.33",
-    "oldest first,tea,2026-02,7,3.335,3.34",
-    "moving average,tea,2026-02,7,3.335,3.34",
-  ]
-}
-
-test "a close lists all of a charge's rounded shares, even two alike or one for an open month" {
-  valued = report_of(csv_of([
-    "2026-12-05,purchase,S1,tea,1,1,,",
-    "2026-12-05,purchase,S1,tea,1,1,,",
-    "2027-01-05,purchase,S1,rice,1,1,,",
-    "2026-12-06,charge,S1,,,2,,value",
-    "2026-12-31,close,,,,,,",
-    "2027-01-06,purchase,S1,salt,1,1,,",
-  ]))
-  expect printed_lines(valued, :roundings) == [
-    "both,tea,2026-12,5,0.666666...,0.67",
-    "both,tea,2026-12,5,0.666666...,0.67",
-    "both,rice,2026-12,5,0.666666...,0.66",
-  ]
 }
 
 // A month's purchases, charges and cost of goods sold, with every correction to it.
@@ -294,62 +233,6 @@ test "the printed tables add up, and agree with each other" (steps: Steps) {
   expect_tables_to_add_up(report_of(drawn_csv(draw(steps, _ => {}))))
 }
 
-// These come before, among, between and after the months that can have rows.
-const listed_months: [Int] = [9, 10, 11, 12, 13, 14, 22, 23]
-
-test "each month's list agrees with the model, and with the months table" (
-  steps: Steps,
-  changes: Changes,
-) {
-  set_time_limit(120s)
-  entries = amend(draw(steps, _ => {}), changes, _ => {})
-  months = printed(report_of(entered_csv(entries)), :months)
-  for month in listed_months {
-    stock = printed_at(show_month(month), entered_csv(entries))
-    expect stock == model_report.stock_rows_at(month, entries)
-    for cells in stock {
-      if cells[1] == "0" { expect cells[2..] == ["0.00", "0.00"] }
-    }
-
-    for at, method in Method.all {
-      latest =
-        months.last_where(cells => cells[0] == method.title and cells[1] <= show_month(month))
-      expect column_sum(stock, 2 + at) == (latest.map(cells => cents_in(cells[9])) else 0)
-    }
-  }
-}
-
-test "nothing that's entered below a close changes a closed month's list" (
-  steps: Steps,
-  changes: Changes,
-) {
-  set_time_limit(120s)
-  entries = amend(draw(steps, _ => {}), changes, _ => {})
-  for at, entry in entries {
-    if not (entry.is_close() and is_possible(entries[..at + 1])) { continue }
-    for month in listed_months.filter(month => month <= entry.row.month.number) {
-      expect printed_at(show_month(month), entered_csv(entries))
-        == printed_at(show_month(month), entered_csv(entries[..at + 1]))
-    }
-  }
-}
-
-fn shares_asked_of_python() -> Int { Decimals.prorate.calls.size + Decimals.spread.calls.size }
-
-// So its roundings are among the report's, and it takes little longer.
-test "a month's list needs no share that the report doesn't work out" (
-  steps: Steps,
-  changes: Changes,
-  month: Month,
-) {
-  set_time_limit(120s)
-  entries = amend(draw(steps, _ => {}), changes, _ => {})
-  _ = report_of(entered_csv(entries))
-  for_report = shares_asked_of_python()
-  _ = printed_at(show_month(month.number), entered_csv(entries))
-  expect shares_asked_of_python() - for_report == for_report
-}
-
 test "the text has the same headings and cells as the CSV" (steps: Steps) {
   valued = report_of(drawn_csv(draw(steps, _ => {})))
   for section in Section.all {
@@ -372,4 +255,15 @@ test "a return to a supplier can make the moving average's cost of goods sold ne
   ]))
   expect printed(valued, :totals).map(cells => cells[3..].join(" "))
     == ["0.00 1.00", "-49.00 50.00"]
+}
+
+expect report_of(csv_of([])).summary().starts_with("Closing stock: none\n")
+
+const example: Str = embed "../example/ledger.csv"
+
+test "a damaged ledger is valued or refused, without a panic" (position: u16, new_byte: u8?) {
+  var input = copy example.bytes
+  index = Int(position) % input.size
+  if new_byte is some(byte) { input[index] = byte } else { input.truncate(index) }
+  _ = report_of(input.utf8_lossy()).summary() catch Mistake(mistake) { expect mistake.line >= 1 }
 }

@@ -4,7 +4,7 @@ import ./drawn { Changes, Steps, amend, draw }
 import ./ledger { Mistake, Quantity, Weight }
 import ./printed { expect_tables_to_add_up, printed, report_of }
 import ./report { Report }
-import ./samples { amended_csv_of }
+import ./samples { amended_csv_of, csv_of }
 
 // Multiplies the quantities, amounts and weights by as much as their columns' limits allow.
 fn at_the_limits(rows: [Text]) -> Report {
@@ -87,4 +87,15 @@ test "the same value may go out and come back any number of times, and all be co
   never_closed = at_the_limits(rows + below.filter(row => not row.contains("close")))
   expect printed(valued, :stock) == printed(never_closed, :stock)
   expect printed(valued, :totals) == printed(never_closed, :totals)
+}
+
+test "the largest numbers that a ledger may hold are valued to the cent" {
+  valued = report_of(csv_of([
+    "2026-01-01,purchase,S1,tea,300000000000000,9000000000000000,1000000000000000,",
+    "2026-01-02,sale,I1,tea,300000000000000,,,",
+    "2026-01-31,close,,,,,,",
+    "2026-02-01,charge,S1,,,1000000000000000,,weight",
+    "9999-12-31,customer_return,I1,tea,100000000000000,,,",
+  ]))
+  expect valued.summary().contains("100000000000000  3333333333333333.33  3333333333333333.33")
 }

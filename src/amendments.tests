@@ -1,4 +1,5 @@
-// What replacements and voids do to the report.
+// What replacements and voids do to the report. report.tests tries them on generated ledgers.
+import ./ledger { Mistake }
 import ./printed { printed_lines, report_of }
 import ./samples { amended_csv_of }
 
