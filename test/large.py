@@ -10,6 +10,7 @@ from decimal import Decimal
 
 MONTHS, SHIPMENTS_A_MONTH, ITEMS = 36, 60, 1000
 FREIGHT = Decimal("77.77")
+MOST_SLOWDOWN = 3  # This leaves room for a busy machine.
 
 
 def write_ledger(file):
@@ -41,51 +42,6 @@ def write_ledger(file):
     return spent
 
 
-def table(ledger, name, *options):
-    command = [os.environ["PROGRAM"], ledger, "--table", name, "--csv", *options]
-    return list(csv.DictReader(subprocess.check_output(command, text=True).splitlines()))
-
-
-with open("ledger.csv", "w") as ledger:
-    spent = write_ledger(ledger)
-
-# Each month's row adds up, and all of the month before's freight is a late cost in it.
-months = table("ledger.csv", "months")
-assert len(months) == 2 * (MONTHS + 1), len(months)
-closing = Decimal(0)
-for row in months:
-    came_in = sum(Decimal(row[name]) for name in ["Purchases", "Charges", "Late costs"])
-    assert Decimal(row["Opening"]) == closing, row
-    closing += came_in - Decimal(row["COGS"]) - Decimal(row["COGS correction"])
-    assert Decimal(row["Closing"]) == closing, row
-    has_bills = "2024-01" < row["Month"] < "2027-01"
-    assert Decimal(row["Late costs"]) == (FREIGHT * SHIPMENTS_A_MONTH if has_bills else 0), row
-
-# With its figures recorded on every close, under each method in turn, it gets its report.
-with open("ledger.csv") as ledger, open("booked.csv", "w") as booked:
-    print(next(ledger).strip(), "booked_method,booked_cogs,booked_stock", sep=",", file=booked)
-    rows = iter(months[count + count % 2 * (MONTHS + 1)] for count in range(MONTHS))
-    for line in ledger:
-        cells = ["", "", ""]
-        if ",close," in line:
-            row = next(rows)
-            cogs = Decimal(row["COGS"]) + Decimal(row["COGS correction"])
-            cells = [row["Method"], cogs, row["Closing"]]
-        print(line.strip(), *cells, sep=",", file=booked)
-
-totals = table("booked.csv", "totals")
-assert len(totals) == 2, totals
-for row in totals:
-    assert Decimal(row["Purchases"]) + Decimal(row["Charges"]) == spent, row
-    assert Decimal(row["Cost of goods sold"]) == spent and row["Closing stock"] == "0.00", row
-
-# The first year is still as it was printed on the day that it closed.
-with open("ledger.csv") as ledger, open("first_year.csv", "w") as first_year:
-    first_year.write("".join(ledger.read().partition("2024-12-31,close,,,,,,\n")[:2]))
-
-assert table("first_year.csv", "months") == [row for row in months if row["Month"] < "2025"]
-
-
 def write_mistyped(lines, file):
     """Mistypes or doubles a fifth of the purchases, and puts each right after its month's close.
 
@@ -110,30 +66,105 @@ def write_mistyped(lines, file):
     return amended
 
 
+def table(ledger, name, *options):
+    command = [os.environ["PROGRAM"], ledger, "--table", name, "--csv", *options]
+    return list(csv.DictReader(subprocess.check_output(command, text=True).splitlines()))
+
+
 def timed_stock(ledger, *options):
     before = resource.getrusage(resource.RUSAGE_CHILDREN).ru_utime
     rows = table(ledger, "stock", *options)
     return rows, resource.getrusage(resource.RUSAGE_CHILDREN).ru_utime - before
 
 
-# Thousands of amendments give the stock of the ledger that was typed right, in about its time.
-with open("ledger.csv") as ledger, open("right.csv", "w") as right, open("typed.csv", "w") as typed:
-    lines = [line.strip() for line in ledger if ",sale,last," not in line]
-    print(*lines, sep="\n", file=right)
-    amended = write_mistyped(lines, typed)
+def read_lines(name):
+    with open(name) as file:
+        return file.read().splitlines()
 
-assert len(amended) > 2 * 3000, len(amended)
-assert [int(row["Line"]) for row in table("typed.csv", "amendments")] == amended
-right_stock, right_seconds = timed_stock("right.csv")
-stock, seconds = timed_stock("typed.csv")
-assert stock == right_stock
 
-# This leaves room for a busy machine.
-assert seconds < 3 * right_seconds, (seconds, right_seconds)
+def write_lines(name, lines):
+    with open(name, "w") as file:
+        print(*lines, sep="\n", file=file)
 
-# The last closed month's list adds up to its Closing, and takes about as long as the stock table.
-december, december_seconds = timed_stock("ledger.csv", "--month", "2026-12")
-assert len(december) == ITEMS, len(december)
-sums = [sum(Decimal(row[name]) for row in december) for name in ["Oldest first", "Moving average"]]
-assert sums == [Decimal(row["Closing"]) for row in months if row["Month"] == "2026-12"], sums
-assert december_seconds < 3 * right_seconds, (december_seconds, right_seconds)
+
+def check_months_add_up(months):
+    """Each month's row adds up, and all of the month before's freight is a late cost in it."""
+    assert len(months) == 2 * (MONTHS + 1), len(months)
+    closing = Decimal(0)
+    for row in months:
+        came_in = sum(Decimal(row[name]) for name in ["Purchases", "Charges", "Late costs"])
+        assert Decimal(row["Opening"]) == closing, row
+        closing += came_in - Decimal(row["COGS"]) - Decimal(row["COGS correction"])
+        assert Decimal(row["Closing"]) == closing, row
+        has_bills = "2024-01" < row["Month"] < "2027-01"
+        assert Decimal(row["Late costs"]) == (FREIGHT * SHIPMENTS_A_MONTH if has_bills else 0), row
+
+
+def check_booked_figures_hold(ledger, months, spent):
+    """With its figures recorded on every close, under each method in turn, it gets its report."""
+    header, *lines = read_lines(ledger)
+    closed = iter(months[count + count % 2 * (MONTHS + 1)] for count in range(MONTHS))
+    with open("booked.csv", "w") as booked:
+        print(header, "booked_method,booked_cogs,booked_stock", sep=",", file=booked)
+        for line in lines:
+            cells = ["", "", ""]
+            if ",close," in line:
+                row = next(closed)
+                cogs = Decimal(row["COGS"]) + Decimal(row["COGS correction"])
+                cells = [row["Method"], cogs, row["Closing"]]
+            print(line, *cells, sep=",", file=booked)
+
+    totals = table("booked.csv", "totals")
+    assert len(totals) == 2, totals
+    for row in totals:
+        assert Decimal(row["Purchases"]) + Decimal(row["Charges"]) == spent, row
+        assert Decimal(row["Cost of goods sold"]) == spent and row["Closing stock"] == "0.00", row
+
+
+def check_first_year_is_unchanged(ledger, months):
+    """The first year is still as it was printed on the day that it closed."""
+    lines = read_lines(ledger)
+    write_lines("first_year.csv", lines[:lines.index("2024-12-31,close,,,,,,") + 1])
+    assert table("first_year.csv", "months") == [row for row in months if row["Month"] < "2025"]
+
+
+def check_amendments(right, right_stock, right_seconds):
+    """Thousands of amendments give the stock of the ledger typed right, in about its time."""
+    with open("typed.csv", "w") as typed:
+        amended = write_mistyped(read_lines(right), typed)
+
+    assert len(amended) > 2 * 3000, len(amended)
+    assert [int(row["Line"]) for row in table("typed.csv", "amendments")] == amended
+    stock, seconds = timed_stock("typed.csv")
+    assert stock == right_stock
+    assert seconds < MOST_SLOWDOWN * right_seconds, (seconds, right_seconds)
+
+
+def check_last_closed_list(ledger, months, plain_seconds):
+    """December's list adds up to its Closing, and takes about as long as the plain stock table."""
+    stock, seconds = timed_stock(ledger, "--month", "2026-12")
+    assert len(stock) == ITEMS, len(stock)
+    sums = [sum(Decimal(row[name]) for row in stock) for name in ["Oldest first", "Moving average"]]
+    assert sums == [Decimal(row["Closing"]) for row in months if row["Month"] == "2026-12"], sums
+    assert seconds < MOST_SLOWDOWN * plain_seconds, (seconds, plain_seconds)
+
+
+def main():
+    # Each run takes seconds, so one that several checks need is made once, here.
+    with open("ledger.csv", "w") as ledger:
+        spent = write_ledger(ledger)
+    months = table("ledger.csv", "months")
+    check_months_add_up(months)
+    check_booked_figures_hold("ledger.csv", months, spent)
+    check_first_year_is_unchanged("ledger.csv", months)
+
+    # Without the last sales, there's stock left to compare.
+    lines = read_lines("ledger.csv")
+    write_lines("unsold.csv", [line for line in lines if ",sale,last," not in line])
+    stock, seconds = timed_stock("unsold.csv")
+    check_amendments("unsold.csv", stock, seconds)
+    check_last_closed_list("ledger.csv", months, seconds)
+
+
+if __name__ == "__main__":
+    main()
