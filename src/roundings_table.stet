@@ -36,11 +36,19 @@ pub fn roundings_table(fifo: Books, average: Books) -> Table {
   proved require fifo.close_roundings.size == average.close_roundings.size
   claim lists_roundings(result.rows, fifo, average)
 
+  groups = groups_of(fifo, average)
+  var rows = List<List<Text>>()
+  for at, group in groups {
+    invariant shows_roundings(rows, groups[..at].flat_map(done => done.roundings))
+
+    rows.append(group.rows())
+  }
+
   Table {
     title: "Rounded amounts",
     labels: ["Method", "Item", "As of"],
     figures: ["Line", "Unrounded", "Rounded"],
-    rows: groups_of(fifo, average).flat_map(group => group.rows()),
+    rows,
   }
 }
 
