@@ -7,6 +7,7 @@ const example: Str = embed "../example/ledger.csv"
 const example_report: Str = embed "../example/report.txt"
 const amended: Str = embed "../example/amended.csv"
 const amended_report: Str = embed "../example/amended_report.txt"
+const readme: Str = embed "../README.md"
 
 fn with_tool(scene: fn()) {
   scenarios.run(main, autostart: false, files: [("in", example)], scene)
@@ -15,6 +16,13 @@ fn with_tool(scene: fn()) {
 test "the example gives its report" with scenarios {
   with_tool(() => {
     expect run_command("in") == CommandResult { stdout: example_report }
+  })
+}
+
+test "README.md shows the example, and just what's printed for it" with scenarios {
+  with_tool(() => {
+    expect readme.contains("```\n{example}```")
+    expect readme.contains("```\n{run_command("in").stdout}```")
   })
 }
 
